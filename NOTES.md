@@ -1,0 +1,23 @@
+# Notes
+
+## Open questions about the spec
+
+- **How fast can a tiger travel, and how long does an age class last?** The spec gives no figures.
+  The defaults are 10 km/h, subadult from 365 days and adult from 730. They're options, and every
+  report repeats them. A biologist should confirm them, since a limit that's too tight rules out
+  true pairings.
+- **Do different age classes rule a pairing out?** Only when no birth date fits both, because
+  tigers grow. A subadult in January may be the adult of February, but not the other way round.
+- **What is "the most ambiguity"?** It's taken to be the number of ways left after the photograph's
+  least helpful result. An average would treat the ways as equally likely, which they aren't.
+- **What if a confirmed pair breaks a rule?** It stays together, with a warning.
+
+## Rules that must always hold
+
+1. No left identity is ever joined to two right ones, nor a right one to two left ones.
+2. Confirmed pairs always stay together.
+3. Two records that could be one tiger are never ruled out, and every pairing that is ruled out
+   comes with a true reason.
+4. The bounds and tallies are exact: each way is counted once, and nothing is rounded or sampled.
+5. No other two-sided photograph is sure to leave fewer ways than the one that's recommended.
+6. A share of the ways is shown as a count, and never as a chance or a population estimate.
