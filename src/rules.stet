@@ -1,0 +1,151 @@
+// The rules that say when two photographs can't show the same tiger.
+
+pub type Sex = female | male | unknown
+pub type AgeClass = cub | subadult | adult | unknown
+
+// A camera's position in the survey's list of camera names.
+pub type Camera = Size
+
+// One photograph of one flank. `line` is its line in the file, so that a reason can point to it.
+pub data Photo { line: Size, sex: Sex, age: AgeClass, time: Moment, camera: Camera }
+
+pub type Kilometres = Decimal(3)
+pub type KmPerHour = Decimal(3)
+pub type Speed = KmPerHour where it > 0, "must be above 0"
+pub type Days = u16 where it > 0, "must be above 0"
+pub type Slack = Duration where it >= 0s, "can't be negative"
+
+// What the rules take for granted. `clock_slack` is how far two recorded times may be out, taken
+// together.
+pub data Assumptions { speed: Speed, clock_slack: Slack, subadult_from: Days, adult_from: Days }
+  where subadult_from < adult_from
+
+// The distances that are known. Each is stored once, with the lower camera first.
+pub type Distances { known: Map<(Camera, Camera), Kilometres> = Map() }
+
+pub fn Distances.new() -> Distances { Distances {} }
+
+pub fn Distances.between(self, a: Camera, b: Camera) -> Kilometres? {
+  if a == b { return 0 }
+  @known.get((min(a, b), max(a, b)))
+}
+
+// Returns false, and changes nothing, if these cameras already have a different distance.
+pub fn Distances.add(edit self, a: Camera, b: Camera, distance: Kilometres) -> Bool {
+  claim result == ((old self).between(a, b) is none or (old self).between(a, b) == distance)
+  claim if result { @between(a, b) == distance and @between(b, a) == distance }
+  claim if not result { identical(self, old self) }
+
+  if @between(a, b) is some(known) { return known == distance }
+  @known[(min(a, b), max(a, b))] = distance
+  true
+}
+
+const micros_per_hour = 3_600_000_000
+const micros_per_day = 24 * micros_per_hour
+
+pub type Rule = sex | age | travel
+
+pub fn Rule.is_broken_by(
+  self,
+  a: Photo,
+  b: Photo,
+  distances: Distances,
+  assumed: Assumptions,
+) -> Bool {
+  match self {
+    :sex => sexes_differ(a.sex, b.sex)
+    :age => is_surely_older(a, b, assumed) or is_surely_older(b, a, assumed)
+    :travel => distances.between(a.camera, b.camera) is some(distance)
+      and is_too_far(distance, max(a.time - b.time, b.time - a.time), assumed)
+  }
+}
+
+table sexes_differ(a: Sex, b: Sex) -> Bool {
+  :female | :male   => true
+  :male   | :female => true
+  _       | _       => false
+}
+
+// The age in days at which a tiger enters this class.
+fn AgeClass.first_day(self, assumed: Assumptions) -> Int {
+  match self {
+    :cub | :unknown => 0
+    :subadult => assumed.subadult_from
+    :adult => assumed.adult_from
+  }
+}
+
+// The age in days at which a tiger leaves this class, if it ever does.
+fn AgeClass.end_day(self, assumed: Assumptions) -> Int? {
+  match self {
+    :cub => assumed.subadult_from
+    :subadult => assumed.adult_from
+    :adult | :unknown => none
+  }
+}
+
+// True if the latest birth date that fits `a` comes before the earliest that fits `b`.
+fn is_surely_older(a: Photo, b: Photo, assumed: Assumptions) -> Bool {
+  end_day = b.age.end_day(assumed) else return false
+  a_born_by = a.time.micros() - a.age.first_day(assumed) * micros_per_day
+  b_born_after = b.time.micros() - end_day * micros_per_day
+  a_born_by + assumed.clock_slack.micros() <= b_born_after
+}
+
+// Multiplies where it could divide, so that travel at exactly the top speed is never rounded out.
+fn is_too_far(distance: Kilometres, gap: Duration, assumed: Assumptions) -> Bool {
+  micros = gap.micros() + assumed.clock_slack.micros()
+  i128(distance.units) * micros_per_hour > i128(assumed.speed.units) * micros
+}
+
+// What follows describes a real tiger, without the rules' helpers. Its times are microseconds.
+
+spec fn has_class(age: Int, class: AgeClass, assumed: Assumptions) -> Bool {
+  day = 86_400 * 1_000_000
+  match class {
+    :cub => 0 <= age < assumed.subadult_from * day
+    :subadult => assumed.subadult_from * day <= age < assumed.adult_from * day
+    :adult => assumed.adult_from * day <= age
+    :unknown => 0 <= age
+  }
+}
+
+// `a_time` and `b_time` are when the photographs were really taken, whatever the clocks said.
+spec fn clocks_fit(a: Photo, b: Photo, a_time: Int, b_time: Int, assumed: Assumptions) -> Bool {
+  error = (a.time.micros() - b.time.micros()) - (a_time - b_time)
+  max(error, -error) <= assumed.clock_slack.micros()
+}
+
+// A tiger that really was in both photographs, and that kept to the assumptions, breaks no rule.
+pub proof fn a_real_tiger_is_never_ruled_out(
+  a: Photo,
+  b: Photo,
+  distances: Distances,
+  assumed: Assumptions,
+  sex: Sex,
+  born: Int,
+  a_time: Int,
+  b_time: Int,
+  metres_walked: Size,
+) {
+  require a.sex == sex or a.sex == :unknown, b.sex == sex or b.sex == :unknown
+  require has_class(a_time - born, a.age, assumed), has_class(b_time - born, b.age, assumed)
+  require clocks_fit(a, b, a_time, b_time, assumed)
+  require metres_walked * 3_600_000_000
+    <= assumed.speed.units * max(a_time - b_time, b_time - a_time)
+  require if distances.between(a.camera, b.camera) is some(km) { km.units <= metres_walked }
+
+  claim every rule: Rule { not rule.is_broken_by(a, b, distances, assumed) }
+}
+
+// It makes no difference which photograph is of the left flank.
+pub proof fn sides_are_treated_alike(
+  rule: Rule,
+  a: Photo,
+  b: Photo,
+  distances: Distances,
+  assumed: Assumptions,
+) {
+  claim rule.is_broken_by(a, b, distances, assumed) == rule.is_broken_by(b, a, distances, assumed)
+}
