@@ -1,0 +1,86 @@
+// Everything that the staff supplied, and what the rules make of each pairing.
+import ./joining { Joining, Pair }
+import ./rules { Assumptions, Distances, Photo, Rule }
+
+pub type Side = left | right
+
+// One flank's stripe pattern, and every photograph of it.
+pub data Identity { name: Text, photos: List<Photo> }
+
+pub data Survey {
+  lefts: List<Identity>,
+  rights: List<Identity>,
+  cameras: List<Text>,
+  distances: Distances,
+  confirmed: Joining,
+  assumed: Assumptions,
+}
+
+// Two photographs that can't show one tiger, and the rule that says so.
+pub data Clash { rule: Rule, first: Photo, second: Photo }
+
+pub spec fn Survey.is_true_clash(self, clash: Clash, a: Identity, b: Identity) -> Bool {
+  a.photos.has(clash.first)
+    and b.photos.has(clash.second)
+    and clash.rule.is_broken_by(clash.first, clash.second, @distances, @assumed)
+}
+
+pub spec fn Survey.obey(self, rule: Rule, a: Identity, b: Identity) -> Bool {
+  every first in a.photos {
+    every second in b.photos { not rule.is_broken_by(first, second, @distances, @assumed) }
+  }
+}
+
+// Returns a reason why `a` and `b` can't be one tiger: sex if there is one, then age, then travel.
+pub fn Survey.clash(self, a: Identity, b: Identity) -> Clash? {
+  claim (result is none) == every rule: Rule { @obey(rule, a, b) }
+  claim if result is some(clash) { @is_true_clash(clash, a, b) }
+
+  @clash_by(:sex, a, b) else @clash_by(:age, a, b) else @clash_by(:travel, a, b)
+}
+
+fn Survey.clash_by(self, rule: Rule, a: Identity, b: Identity) -> Clash? {
+  claim (result is none) == @obey(rule, a, b)
+  claim if result is some(clash) { clash.rule == rule and @is_true_clash(clash, a, b) }
+
+  for first in a.photos {
+    for second in b.photos {
+      if rule.is_broken_by(first, second, @distances, @assumed) {
+        return Clash { rule, first, second }
+      }
+    }
+  }
+
+  none
+}
+
+pub type Verdict =
+  | confirmed
+  | possible
+  | taken(Pair)  // One of the two is confirmed with someone else, in this pair.
+  | impossible(Clash)
+
+pub fn Survey.verdict(self, pair: Pair) -> Verdict {
+  require pair.left < @lefts.size, pair.right < @rights.size
+
+  claim (result is :confirmed) == @confirmed.pairs.has(pair)
+  claim (result is :possible)
+    == ((every own in @confirmed.pairs { own.left != pair.left and own.right != pair.right })
+      and every rule: Rule { @obey(rule, @lefts[pair.left], @rights[pair.right]) })
+
+  // Each reason that's given is true.
+  claim if result is :taken(own) {
+    @confirmed.pairs.has(own) and (own.left == pair.left) != (own.right == pair.right)
+  }
+
+  claim if result is :impossible(clash) {
+    @is_true_clash(clash, @lefts[pair.left], @rights[pair.right])
+  }
+
+  if @confirmed.overlap(pair) is some(own) {
+    return if own == pair { :confirmed } else { :taken(own) }
+  }
+
+  if @clash(@lefts[pair.left], @rights[pair.right]) is some(clash) { return :impossible(clash) }
+  :possible
+}
