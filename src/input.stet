@@ -1,0 +1,193 @@
+// Reads the staff's three CSV files into a survey, and refuses what can't be right.
+import csv
+import time
+import unicode
+import ./joining { Joining, Pair }
+import ./rules { AgeClass, Assumptions, Distances, Kilometres, Photo, Sex }
+import ./survey { Identity, Side, Survey }
+import ./wording
+
+pub table Sheet | columns: List<Text> {
+  photos        | ["identity", "side", "sex", "age", "time", "camera"]
+  distances     | ["from", "to", "km"]
+  confirmed     | ["left", "right"]
+}
+
+pub data BadInput { sheet: Sheet, line: Size, message: Text }
+
+pub fn read_survey(photos: Str, distances: Str?, confirmed: Str?, assumed: Assumptions) -> Survey {
+  var draft = Draft {}
+  for_each_row(:photos, photos, row => draft.add_photo(row))
+  if distances is some(text) {
+    for_each_row(:distances, text, row => draft.add_distance(row))
+  }
+
+  if confirmed is some(text) {
+    for_each_row(:confirmed, text, row => draft.add_confirmed(row))
+  }
+
+  survey = Survey {
+    lefts: draft.lefts.items,
+    rights: draft.rights.items,
+    cameras: draft.cameras.items,
+    distances: draft.distances,
+    confirmed: draft.confirmed,
+    assumed,
+  }
+
+  for identity in survey.lefts { check_consistent(survey, :left, identity) }
+  for identity in survey.rights { check_consistent(survey, :right, identity) }
+
+  survey
+}
+
+// An identity that breaks a rule by itself shows that a record or an assumption is wrong, and
+// either could rule out true pairings.
+fn check_consistent(survey: Survey, side: Side, identity: Identity) {
+  clash = survey.clash(identity, identity) else return
+  fail BadInput {
+    sheet: :photos,
+    line: max(clash.first.line, clash.second.line),
+    message: "{side} {identity.name} can't be one tiger: {wording.clash(survey, clash)}",
+  }
+}
+
+// Things that people name, numbered in order of first mention. Case doesn't matter, so that a slip
+// of the shift key can't make one tiger into two.
+type Named<T> { numbers: Map<Text, Size> = Map(), items: List<T> = [] }
+
+fn Named.find(self, name: Str) -> Size? { @numbers.get(unicode.name_key(name)) }
+
+fn Named.find_or_add(edit self, name: Str, take item: T) -> Size {
+  if @find(name) is some(number) { return number }
+  @numbers[unicode.name_key(name)] = @items.size
+  @items.push(item)
+  @items.size - 1
+}
+
+type Draft {
+  lefts: Named<Identity> = Named {},
+  rights: Named<Identity> = Named {},
+  cameras: Named<Text> = Named {},
+  distances: Distances = Distances.new(),
+  confirmed: Joining = Joining.new(),
+}
+
+fn Draft.camera(edit self, name: Str) -> Size { @cameras.find_or_add(name, name) }
+
+fn Draft.add_photo(edit self, row: Row) {
+  name = row.name("identity")
+  side = row.parse("side", "left or right", parse_side)
+  photo = Photo {
+    line: row.line,
+    sex: row.parse("sex", "female, male or unknown", parse_sex),
+    age: row.parse("age", "cub, subadult, adult or unknown", parse_age),
+    time: row.parse("time", "a time such as 2026-01-31 21:05", parse_time),
+    camera: @camera(row.name("camera")),
+  }
+
+  edit identities = if side == :left { @lefts } else { @rights }
+  number = identities.find_or_add(name, Identity { name, photos: [] })
+  identities.items[number].photos.push(photo)
+}
+
+fn Draft.add_distance(edit self, row: Row) {
+  (from, to) = (row.name("from"), row.name("to"))
+  km = row.parse("km", "a distance such as 2.75", parse_km)
+  (a, b) = (@camera(from), @camera(to))
+  if not @distances.add(a, b, km) {
+    fail row.problem("this contradicts the distance that's already known from {from} to {to}")
+  }
+}
+
+fn Draft.add_confirmed(edit self, row: Row) {
+  (left, right) = (row.name("left"), row.name("right"))
+  pair = Pair {
+    left: @lefts.find(left) else fail row.problem("there's no photograph of left {left}"),
+    right: @rights.find(right) else fail row.problem("there's no photograph of right {right}"),
+  }
+
+  if @confirmed.pairs.has(pair) { return }
+
+  @confirmed.join(pair) catch e {
+    (own_left, own_right) = (@lefts.items[e.pair.left].name, @rights.items[e.pair.right].name)
+    fail row.problem(
+      "left {own_left} and right {own_right} are already confirmed, and a flank has one partner"
+    )
+  }
+}
+
+fn parse_side(cell: Str) -> Side? {
+  match cell.lower_ascii() {
+    "left" | "l" => :left
+    "right" | "r" => :right
+    else => none
+  }
+}
+
+fn parse_sex(cell: Str) -> Sex? {
+  match cell.lower_ascii() {
+    "female" | "f" => :female
+    "male" | "m" => :male
+    "unknown" | "u" | "" => :unknown
+    else => none
+  }
+}
+
+fn parse_age(cell: Str) -> AgeClass? {
+  if cell.is_empty() { return :unknown }
+  AgeClass.from_name(cell.lower_ascii().replace("sub-adult", "subadult"))
+}
+
+// Times have no zone, since only the gaps between them matter.
+fn parse_time(cell: Str) -> Moment? {
+  (date, clock) = cell.cut(if cell.has('T') { 'T' } else { ' ' })
+  (try time.Date.parse(date)).at(try time.TimeOfDay.parse(try clock))
+}
+
+// Digits beyond the metre are dropped. Rounding down can't rule out a journey that's possible.
+fn parse_km(cell: Str) -> Kilometres? {
+  (whole, fraction) = cell.cut('.')
+  digits = fraction else "0"
+  if not (whole + digits).bytes.all(b => b.is_digit()) or cell.is_empty() { return none }
+  Kilometres.read("{whole}.{digits.first_bytes(3)}")
+}
+
+// A row's trimmed cells, in the order of its sheet's columns.
+type Row { sheet: Sheet, line: Size, cells: List<Text> }
+
+fn Row.problem(self, take message: Text) -> BadInput {
+  BadInput { sheet: @sheet, line: @line, message }
+}
+
+fn Row.parse<T>(self, column: Str, expected: Str, parser: fn(Str) -> T?) -> T {
+  cell = @cells[@sheet.columns.find(column) else panic("the sheet has this column")]
+  parser(cell) else fail @problem("\"{column}\" should be {expected}, but it's \"{cell}\"")
+}
+
+fn Row.name(self, column: Str) -> Text { @parse(column, "a printable name", parse_name) }
+
+fn parse_name(cell: Str) -> Text? {
+  if cell.is_empty() or cell.chars.any(c => c.is_unsafe_to_print()) { return none }
+  copy cell
+}
+
+fn for_each_row(sheet: Sheet, text: Str, handle: fn(Row) fails BadInput) {
+  {
+    var reader = csv.named_reader(text, ',')
+    reader.rename_columns(name => unicode.name_key(name))
+    positions = sheet.columns.map(column => {
+      reader.names.find(column)
+        else fail BadInput { sheet, line: 1, message: "there's no column called \"{column}\"" }
+    })
+
+    while reader.next() {
+      // Spreadsheets often save rows that have nothing but commas.
+      if reader.row.all(cell => cell.is_blank()) { continue }
+      cells: List<Text> = positions.map(at => copy unicode.trim(reader.row[at]))
+      handle(Row { sheet, line: reader.line, cells })
+    }
+  } catch csv.ParseError(e) {
+    fail BadInput { sheet, line: e.line, message: "{e.kind.message()}" }
+  }
+}

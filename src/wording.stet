@@ -1,0 +1,38 @@
+// Puts the reason for an exclusion into words.
+import time
+import ./joining { Pair }
+import ./rules { Photo }
+import ./survey { Clash, Survey }
+
+pub fn pair_names(survey: Survey, pair: Pair) -> Text {
+  "left {survey.lefts[pair.left].name} and right {survey.rights[pair.right].name}"
+}
+
+pub fn clash(survey: Survey, found: Clash) -> Text {
+  (a, b) = (found.first, found.second)
+  (early, late) = if a.time <= b.time { (a, b) } else { (b, a) }
+  match found.rule {
+    :sex => "different sex: {a.sex} (line {a.line}) but {b.sex} (line {b.line})"
+    :age => "no birth date fits: {age_at(early)} but {age_at(late)}"
+    :travel => {
+      distance =
+        survey.distances.between(a.camera, b.camera) else panic("a travel clash has a distance")
+      km = distance.text().without_trailing_zeros()
+      route = "from {place_at(survey, early)} to {place_at(survey, late)}"
+      "impossible travel: {km} km in {time.format_duration(late.time - early.time)} {route}"
+    }
+  }
+}
+
+fn age_at(photo: Photo) -> Text {
+  age = if photo.age == :unknown { "alive" } else { photo.age.name }
+  "{age} at {clock_and_line(photo)}"
+}
+
+fn place_at(survey: Survey, photo: Photo) -> Text {
+  "{survey.cameras[photo.camera]} at {clock_and_line(photo)}"
+}
+
+fn clock_and_line(photo: Photo) -> Text {
+  "{time.date(photo.time)} {time.time_of_day(photo.time)} (line {photo.line})"
+}
