@@ -1,23 +1,84 @@
-// The flanks command.
+// The flanks command. Only this file reads files or prints.
 import cli
+import io
+import system
+import ./analysis
+import ./input
+import ./report
 import ./rules
+import ./survey { Survey }
 
 // Counts the ways that left-flank and right-flank records could belong to the same tigers.
 data Options {
-  speed: rules.Speed = 10,          // the fastest that a tiger travels between cameras, in km/h
-  clock_slack: rules.Slack = 0s,    // how far two cameras' clocks may disagree, such as 5m
+  photos: cli.File,  // CSV with the columns identity, side, sex, age, time and camera
+  distances: cli.File?,  // CSV with the columns from, to and km
+  confirmed: cli.File?,  // CSV with the columns left and right
+  speed: rules.Speed = 10,  // the fastest that a tiger travels between cameras, in km/h
+  clock_slack: rules.Slack = 0s,  // how far two cameras' clocks may disagree, such as 5m
   subadult_from: rules.Days = 365,  // the age in days at which a cub becomes a subadult
-  adult_from: rules.Days = 730,     // the age in days at which a subadult becomes an adult
+  adult_from: rules.Days = 730,  // the age in days at which a subadult becomes an adult
 } where subadult_from < adult_from, "--subadult-from must be below --adult-from"
 
 Options is cli.Cli {
+  photos as "PHOTOS",
   speed as "--speed KMH",
   clock_slack as "--clock-slack TIME",
   subadult_from as "--subadult-from DAYS",
   adult_from as "--adult-from DAYS"
 }
 
+table Outcome     | exit_code: u8 {
+  done            | 0
+  bad_records     | 1
+  unreadable_file | 2
+  lost_output     | 4
+}
+
+data Stopped { outcome: Outcome, message: Text }
+
+fn read(file: cli.File) -> Text {
+  io.read_text(file.path()) catch e { fail Stopped { outcome: :unreadable_file, message: "{e}" } }
+}
+
+fn read_optional(file: cli.File?) -> Text? { read(try file) }
+
+fn load(options: Options) -> Survey {
+  assumed = rules.Assumptions {
+    speed: options.speed,
+    clock_slack: options.clock_slack,
+    subadult_from: options.subadult_from,
+    adult_from: options.adult_from,
+  }
+
+  photos = read(options.photos)
+  distances = read_optional(options.distances)
+  confirmed = read_optional(options.confirmed)
+  input.read_survey(photos, distances, confirmed, assumed) catch e {
+    file = match e.sheet {
+      :photos => options.photos
+      :distances => options.distances else panic("the distances were read")
+      :confirmed => options.confirmed else panic("the confirmed pairs were read")
+    }
+
+    fail Stopped { outcome: :bad_records, message: "{file.text()}, line {e.line}: {e.message}" }
+  }
+}
+
+fn run(options: Options) -> Outcome {
+  survey = load(options)
+  found = analysis.analyze(survey)
+  io.write_stdout(report.text(survey, found)) catch e {
+    fail Stopped { outcome: :lost_output, message: "the output is incomplete: {e}" }
+  }
+
+  :done
+}
+
 fn main() -> u8 {
-  _ = cli.read<Options>("flanks") catch e { return cli.report(e) }
-  0
+  options = cli.read<Options>("flanks") catch e { return cli.report(e) }
+  outcome = run(options) catch e {
+    return io.report(e.outcome.exit_code, "flanks: {system.unquoted_line(e.message)}")
+  }
+
+  outcome.exit_code
 }

@@ -1,9 +1,64 @@
 // These tests run the real main on a simulated machine.
-import server/scenarios { run_command }
+import server/scenarios { CommandResult, run_command, start_command, write_file }
+
+const photos: [u8] = embed "../example/photos.csv"
+const distances: [u8] = embed "../example/distances.csv"
+const confirmed: [u8] = embed "../example/confirmed.csv"
+const example_report: [u8] = embed "../example/report.txt"
+const example = "photos.csv --distances distances.csv --confirmed confirmed.csv"
+
+fn with_example(scene: fn()) {
+  scenarios.run(main, autostart: false, () => {
+    write_file("photos.csv", photos)
+    write_file("distances.csv", distances)
+    write_file("confirmed.csv", confirmed)
+    scene()
+  })
+}
+
+test "the example's report" with scenarios {
+  with_example(() => {
+    expect run_command(example) == CommandResult { stdout: example_report.utf8_lossy() }
+  })
+}
+
+test "no photographs means no animals" with scenarios {
+  with_example(() => {
+    write_file("none.csv", "identity,side,sex,age,time,camera\n")
+    result = run_command("none.csv")
+    expect result.exit_code == 0 and result.stdout.starts_with("Animals seen: exactly 0\n")
+  })
+}
+
+test "a mistake in the records names its file and line" with scenarios {
+  with_example(() => {
+    write_file("confirmed.csv", "left,right\nL4,R4\nL4,R5\n")
+    expect run_command(example) == CommandResult {
+      exit_code: 1,
+      stderr: "flanks: confirmed.csv, line 3: "
+        + "left L4 and right R4 are already confirmed, and a flank has one partner\n",
+    }
+  })
+}
+
+test "a missing file is never taken for an empty one" with scenarios {
+  with_example(() => {
+    expect run_command(each("x", "photos.csv --distances x", "photos.csv --confirmed x"))
+      == CommandResult { exit_code: 2, stderr: "flanks: \"x\": no such file or folder\n" }
+  })
+}
 
 test "assumptions that make no sense are refused" with scenarios {
-  scenarios.run(main, autostart: false, () => {
+  with_example(() => {
     options = each("--speed 0", "--speed fast", "--clock-slack=-1m", "--adult-from 365")
-    expect run_command(options).exit_code == 2
+    expect run_command("{example} {options}").exit_code == 2
+  })
+}
+
+test "output that's lost is reported" with scenarios {
+  with_example(() => {
+    process = start_command(example)
+    process.close_output()
+    expect process.wait_for_exit(1m) == 4
   })
 }

@@ -84,3 +84,16 @@ pub fn Survey.verdict(self, pair: Pair) -> Verdict {
   if @clash(@lefts[pair.left], @rights[pair.right]) is some(clash) { return :impossible(clash) }
   :possible
 }
+
+// The verdict on every pairing, by left identity and then by right.
+pub fn Survey.verdicts(self) -> List<(Pair, Verdict)> {
+  var all = List<(Pair, Verdict)>()
+  for left in 0..@lefts.size {
+    for right in 0..@rights.size {
+      pair = Pair { left, right }
+      all.push((pair, @verdict(pair)))
+    }
+  }
+
+  all
+}

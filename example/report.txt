@@ -1,0 +1,17 @@
+Animals seen: 6 to 10
+  10 if nothing is joined beyond the confirmed pairs, and 6 if, for example,
+  these are joined too: L1+R2, L2+R3, L3+R1, L5+R5.
+
+Pairings of 5 left and 6 right identities
+  1 confirmed, 8 possible, 21 excluded.
+  Excluded: 9 by sex, 1 by age, 2 by travel, 9 by a confirmed pair.
+  Assumed: travel at up to 10 km/h, clocks within 0s, subadult from 365 days,
+  adult from 730 days.
+
+Group 1: 3 to 6 animals
+  left: L1, L2, L3
+  right: R1, R2, R3
+
+Group 2: 1 to 2 animals
+  left: L5
+  right: R5
