@@ -5,6 +5,7 @@ Animals seen: 6 to 10
 Pairings of 5 left and 6 right identities
   1 confirmed, 8 possible, 21 excluded.
   Excluded: 9 by sex, 1 by age, 2 by travel, 9 by a confirmed pair.
+  Run with --pairings for the reason behind each exclusion.
   Assumed: travel at up to 10 km/h, clocks within 0s, subadult from 365 days,
   adult from 730 days.
 

@@ -4,15 +4,18 @@ import io
 import system
 import ./analysis
 import ./input
+import ./listing
 import ./report
 import ./rules
 import ./survey { Survey }
+import ./warnings
 
 // Counts the ways that left-flank and right-flank records could belong to the same tigers.
 data Options {
   photos: cli.File,  // CSV with the columns identity, side, sex, age, time and camera
   distances: cli.File?,  // CSV with the columns from, to and km
   confirmed: cli.File?,  // CSV with the columns left and right
+  pairings: Bool,  // list every pairing as CSV, with the reason for each exclusion
   speed: rules.Speed = 10,  // the fastest that a tiger travels between cameras, in km/h
   clock_slack: rules.Slack = 0s,  // how far two cameras' clocks may disagree, such as 5m
   subadult_from: rules.Days = 365,  // the age in days at which a cub becomes a subadult
@@ -66,8 +69,11 @@ fn load(options: Options) -> Survey {
 
 fn run(options: Options) -> Outcome {
   survey = load(options)
+  for warning in warnings.all(survey) { io.print_error("flanks: warning: {warning}") }
+
   found = analysis.analyze(survey)
-  io.write_stdout(report.text(survey, found)) catch e {
+  output = if options.pairings { listing.text(survey, found) } else { report.text(survey, found) }
+  io.write_stdout(output) catch e {
     fail Stopped { outcome: :lost_output, message: "the output is incomplete: {e}" }
   }
 

@@ -5,6 +5,7 @@ const photos: [u8] = embed "../example/photos.csv"
 const distances: [u8] = embed "../example/distances.csv"
 const confirmed: [u8] = embed "../example/confirmed.csv"
 const example_report: [u8] = embed "../example/report.txt"
+const example_pairings: [u8] = embed "../example/pairings.csv"
 const example = "photos.csv --distances distances.csv --confirmed confirmed.csv"
 
 fn with_example(scene: fn()) {
@@ -19,6 +20,48 @@ fn with_example(scene: fn()) {
 test "the example's report" with scenarios {
   with_example(() => {
     expect run_command(example) == CommandResult { stdout: example_report.utf8_lossy() }
+  })
+}
+
+test "the example's pairings" with scenarios {
+  with_example(() => {
+    expect run_command("{example} --pairings")
+      == CommandResult { stdout: example_pairings.utf8_lossy() }
+  })
+}
+
+test "each assumption reaches the rules" with scenarios {
+  with_example(() => {
+    (options, row) = each(
+      ("--speed 23", "L1,R1,possible"),
+      ("--speed 22.9", "L1,R1,excluded"),
+      ("--clock-slack 39m", "L1,R1,possible"),
+      ("--clock-slack 38m", "L1,R1,excluded"),
+      ("--adult-from 370", "L5,R5,excluded"),
+      ("--subadult-from 725", "L5,R5,excluded"),
+    )
+    expect run_command("{example} --pairings {options}").stdout.contains(row)
+  })
+}
+
+test "a confirmed pair that breaks a rule stays together, with a warning" with scenarios {
+  with_example(() => {
+    write_file("confirmed.csv", "left,right\nL1,R4\n")
+    result = run_command("{example} --pairings")
+    expect result.exit_code == 0 and result.stdout.contains("L1,R4,confirmed")
+    expect result.stderr
+      == "flanks: warning: left L1 and right R4 stay together as confirmed, "
+        + "despite different sex: female (line 2) but male (line 11)\n"
+  })
+}
+
+test "missing distances rule nothing out, with a warning" with scenarios {
+  with_example(() => {
+    result = run_command("photos.csv --pairings")
+    expect result.exit_code == 0 and not result.stdout.contains("travel")
+    expect result.stderr
+      == "flanks: warning: 6 pairs of cameras have no distance, "
+        + "so travel wasn't checked there, such as Ford and Lake\n"
   })
 }
 

@@ -44,6 +44,7 @@ fn evidence(survey: Survey, found: Analysis) -> Text {
 
   taken = verdicts.count(((_, verdict)) => verdict is :taken(_))
   out += paragraph("Excluded: {by_rule.join(", ")}, {taken} by a confirmed pair.")
+  out += paragraph("Run with --pairings for the reason behind each exclusion.")
 
   assumed = survey.assumed
   out + paragraph(
