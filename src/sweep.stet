@@ -1,0 +1,131 @@
+// Counts a group's ways without listing them.
+//
+// A sweep visits the members one at a time. Each either joins an earlier member that's still free,
+// or stays free itself, so every way is one path of choices. Two free members are of the same
+// *kind* if they have the same partners among those still to come. The rest of the sweep can't tell
+// them apart, so a *state* only says how many of each kind are free, and all the paths that reach a
+// state are counted together. The order of the visits changes the work, but never the answer.
+import big
+import ./counters { Counters }
+import ./groups { Group }
+
+// In state `from`, the visitor joins one of `choices` free members of this kind, which leads to
+// `to`.
+data Join { from: u32, to: u32, kind: u32, choices: u32 }
+
+// How the kinds change at a visit. A member with no partner left to come has no kind.
+data Regrouping { next_kind: List<Int?>, visitor_kind: Int?, kind_count: Size }
+
+// States are numbered afresh after each visit. `stays[from]` is the next one if nothing is joined.
+data Visit {
+  member: Size,
+  kinds: Regrouping,
+  stays: List<u32> = [],
+  joins: List<Join> = [],
+  states_after: Size = 0,
+}
+
+pub type Sweep { visits: List<Visit>, width: Size }
+
+// Returns none if counting would take more than about `max_steps` steps.
+pub fn Sweep.plan(group: Group, order: [Int], max_steps: Int) -> Sweep? {
+  width = counters.width_for(upper_bound(group))
+  var moves_left = max_steps / (order.size * width)
+  var visits = List<Visit>(), is_visited = List.filled(order.size, false)
+  var kinds = List<List<Int>>(), states: List<List<u32>> = [[]]
+  for member in order {
+    is_visited[member] = true
+    joinable = List.filled_by(kinds.size, kind => kinds[kind].has(member))
+    to_come = group.partners[member].filter(other => not is_visited[other])
+    var visit = Visit { member, kinds: regroup(edit kinds, member, to_come) }
+    states = try visit.add_moves(states, joinable, moves_left)
+    moves_left -= visit.move_count()
+    visits.push(visit)
+  }
+
+  Sweep { visits, width }
+}
+
+// Each left member has one partner or none, so there can't be more ways than this.
+fn upper_bound(group: Group) -> big.Nat {
+  var bound = big.Nat.from_u64(1)
+  for at, flank in group.members {
+    if flank.side == :left {
+      bound = bound.mul(big.Nat.from_u64(u64(group.partners[at].size + 1)))
+    }
+  }
+
+  bound
+}
+
+// A kind is the list of its partners that are still to come, so kinds merge as those are visited.
+fn regroup(edit kinds: List<List<Int>>, visitor: Int, to_come: [Int]) -> Regrouping {
+  var merged = Map<List<Int>, Int>()
+  next_kind = kinds.map(kind => kind_number(edit merged, kind.filter(other => other != visitor)))
+  visitor_kind = kind_number(edit merged, to_come.sorted())
+  kinds = merged.keys()
+  Regrouping { next_kind, visitor_kind, kind_count: kinds.size }
+}
+
+fn kind_number(edit numbers: Map<List<Int>, Int>, partners: [Int]) -> Int? {
+  if partners.is_empty() { return none }
+  numbers.get_or_insert(partners, numbers.size)
+}
+
+fn Visit.move_count(self) -> Int { @stays.size + @joins.size }
+
+// Records every move from `states`, and returns the states that they lead to, or none if there are
+// more than `max_moves`.
+fn Visit.add_moves(
+  edit self,
+  states: [List<u32>],
+  joinable: [Bool],
+  max_moves: Int,
+) -> List<List<u32>>? {
+  var reached = Map<List<u32>, u32>(), next = List.filled(@kinds.kind_count, u32(0))
+  for from, state in states {
+    next.fill(0)
+    for kind, free in state {
+      if @kinds.next_kind[kind] is some(merged) { next[merged] += free }
+    }
+
+    for kind, choices in state {
+      if choices == 0 or not joinable[kind] { continue }
+      merged = @kinds.next_kind[kind]
+      if merged is some(at) { next[at] -= 1 }
+      to = reached.get_or_insert(next, u32(reached.size))
+      @joins.push(Join { from: u32(from), to, kind: u32(kind), choices })
+      if merged is some(at) { next[at] += 1 }
+    }
+
+    if @kinds.visitor_kind is some(at) { next[at] += 1 }
+    @stays.push(reached.get_or_insert(next, u32(reached.size)))
+    if @move_count() > max_moves { return none }
+  }
+
+  @states_after = reached.size
+  reached.keys()
+}
+
+// Item k is the number of ways with exactly k joins. The last item is never 0.
+pub fn Sweep.ways_by_joins(self) -> List<big.Nat> {
+  var ways = List<big.Nat>()
+
+  // Round k follows the paths that have made k joins. `fewer[at]` has the last round's paths, by
+  // their state before visit `at`.
+  var fewer = @visits.map(visit => Counters.zeros(visit.stays.size, @width))
+  loop {
+    var paths = if ways.is_empty() { Counters.ones(1, @width) } else { Counters.zeros(1, @width) }
+    for at, visit in @visits {
+      var next = Counters.zeros(visit.states_after, @width)
+      for from, to in visit.stays { next.add(to, paths, from) }
+      for join in visit.joins { next.add(join.to, fewer[at], join.from, join.choices) }
+      fewer[at] = replace(edit paths, next)
+    }
+
+    // No kinds are left at the end, so there's just one state.
+    count = paths.value(0)
+    if count.is_zero() { return ways }
+    ways.push(count)
+  }
+}

@@ -1,0 +1,58 @@
+import random
+import ./groups
+import ./joining { Pair }
+import ./model
+
+fn in_turn(group: Group) -> List<Int> { List.filled_by(group.members.size, at => at) }
+
+fn sweep_of(group: Group, order: [Int]) -> Sweep {
+  Sweep.plan(group, order, Int.max_value()) else panic("there's no limit")
+}
+
+fn agrees_with_the_model(size: Size, possible: [Pair], edit rng: random.Rng) {
+  for group in groups.split(size, size, possible) {
+    own = possible.filter(pair => group.members.has(groups.Flank {
+      side: :left,
+      number: pair.left,
+    }))
+
+    ways = model.every_way(own)
+    var order = in_turn(group)
+    rng.shuffle(edit order)
+    sweep = sweep_of(group, order)
+    expect "{sweep.ways_by_joins()}" == "{model.by_joins(ways)}"
+  }
+}
+
+test "every survey of three and three agrees with the model" {
+  var rng = random.new(1)
+  for bits in 0..512 {
+    possible = model.pairs_where(3, 3, (left, right) => ((bits >> (left * 3 + right)) & 1) == 1)
+    agrees_with_the_model(3, possible, edit rng)
+  }
+}
+
+test "larger groups agree with the model, in any order" (seed: u32) {
+  var rng = random.new(seed)
+  (size, density) = (rng.between(4, 6), 0.2 + 0.8 * rng.float())
+  agrees_with_the_model(
+    size,
+    model.pairs_where(size, size, (_, _) => rng.chance(density)),
+    edit rng,
+  )
+}
+
+test "counts beyond 64 bits are exact" {
+  // Joining all of 25 and 25, with one partner barred to each, is counting derangements.
+  [group] = groups.split(25, 25, model.pairs_where(25, 25, (left, right) => left != right))
+    else panic("they're all linked")
+  alternating = List.filled_by(50, at => at / 2 + at % 2 * 25)
+  ways = sweep_of(group, alternating).ways_by_joins()
+  expect ways.size == 26 and "{ways[1]}" == "600" and "{ways[25]}" == "5706255282633466762357224"
+}
+
+test "a sweep that would take too long isn't planned" {
+  [group] = groups.split(4, 4, model.pairs_where(4, 4, (_, _) => true)) else panic("one group")
+  expect Sweep.plan(group, in_turn(group), each(0, 100)) is none
+  expect Sweep.plan(group, in_turn(group), 1000) is not none
+}
