@@ -11,6 +11,9 @@
 - **What is "the most ambiguity"?** It's taken to be the number of ways left after the photograph's
   least helpful result. An average would treat the ways as equally likely, which they aren't.
 - **What if a confirmed pair breaks a rule?** It stays together, with a warning.
+- **What if a group is too large to count?** The spec sets no limit, but exact counting can take
+  exponential time and memory. Such a group gets its exact bounds and no tally, and the exit code is
+  3. `--effort` raises the limit. Nothing is ever estimated.
 
 ## Rules that must always hold
 

@@ -2,6 +2,16 @@ Animals seen: 6 to 10
   10 if nothing is joined beyond the confirmed pairs, and 6 if, for example,
   these are joined too: L1+R2, L2+R3, L3+R1, L5+R5.
 
+Count of ways: 44
+  animals  count of ways
+        6              3
+        7             14
+        8             18
+        9              8
+       10              1
+  These are counts of the ways that the records can be joined. The ways aren't
+  equally likely, so this is not a probability or a population estimate.
+
 Pairings of 5 left and 6 right identities
   1 confirmed, 8 possible, 21 excluded.
   Excluded: 9 by sex, 1 by age, 2 by travel, 9 by a confirmed pair.
@@ -9,10 +19,18 @@ Pairings of 5 left and 6 right identities
   Assumed: travel at up to 10 km/h, clocks within 0s, subadult from 365 days,
   adult from 730 days.
 
-Group 1: 3 to 6 animals
+Group 1: 3 to 6 animals, 22 ways
   left: L1, L2, L3
   right: R1, R2, R3
+  animals  count of ways
+        3              3
+        4             11
+        5              7
+        6              1
 
-Group 2: 1 to 2 animals
+Group 2: 1 to 2 animals, 2 ways
   left: L5
   right: R5
+  animals  count of ways
+        1              1
+        2              1

@@ -1,30 +1,59 @@
 // Works out what a survey allows.
 import ./groups { Group }
 import ./joining { Joining, Pair }
+import ./order
 import ./survey { Survey }
+import ./sweep { Sweep }
+import ./tally { Tally }
+
+// `counts` is none if the group was too tangled to count.
+pub data GroupResult { group: Group, most_pairs: List<Pair>, counts: Counts? }
+
+pub data Counts { tally: Tally }
 
 pub data Analysis {
   verdicts: List<(Pair, survey.Verdict)>,
-  groups: List<Group>,
+  groups: List<GroupResult>,
   fullest: Joining,  // a way with as few animals as there can be
   fewest_animals: Int,
   most_animals: Int,
+  tally: Tally?,  // none unless every group was counted
 }
 
-pub fn analyze(records: Survey) -> Analysis {
+// `max_steps` limits the work of counting each group.
+pub fn analyze(records: Survey, max_steps: Int) -> Analysis {
   verdicts = records.verdicts()
   possible =
     verdicts.filter_map(((pair, verdict)) => if verdict is :possible { pair } else { none })
-  found = groups.split(records.lefts.size, records.rights.size, possible)
-  fullest = with_pairs(records.confirmed, found.flat_map(group => group.most_pairs()))
+  results = groups.split(records.lefts.size, records.rights.size, possible)
+    .map(group => analyze_group(group, max_steps))
+  fullest = with_pairs(records.confirmed, results.flat_map(each => each.most_pairs))
   identities = records.lefts.size + records.rights.size
+  most_animals = identities - records.confirmed.pairs.size
   Analysis {
     verdicts,
-    groups: found,
+    tally: whole_tally(results, most_animals),
+    groups: results,
     fewest_animals: identities - fullest.pairs.size,
-    most_animals: identities - records.confirmed.pairs.size,
+    most_animals,
     fullest,
   }
+}
+
+fn analyze_group(group: Group, max_steps: Int) -> GroupResult {
+  most_pairs = group.most_pairs()
+  sweep = Sweep.plan(group, order.choose(group), max_steps)
+    else return GroupResult { group, most_pairs, counts: none }
+  tally = Tally { most_animals: group.members.size, ways: sweep.ways_by_joins() }
+  if tally.ways.size != most_pairs.size + 1 { panic("the tally ends where the bounds do") }
+
+  GroupResult { group, most_pairs, counts: Counts { tally } }
+}
+
+fn whole_tally(results: [GroupResult], most_animals: Int) -> Tally? {
+  var whole = Tally.settled(most_animals - results.sum(each => each.group.members.size))
+  for each in results { whole = whole.beside((try each.counts).tally) }
+  whole
 }
 
 fn with_pairs(confirmed: Joining, more: [Pair]) -> Joining {

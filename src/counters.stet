@@ -52,7 +52,7 @@ inline fn add_multiple(edit sum: [u32], term: [u32], factor: u32) {
 test "counters agree with big numbers" (factors: [u32; 6]) {
   var counters = Counters.ones(2, 7), expected = big.Nat.from_u64(1)
   for factor in factors {
-    before = counters
+    before = copy counters
     counters.add(1, before, 1, factor)
     expected = expected.add(expected.mul(big.Nat.from_u64(factor)))
   }

@@ -20,10 +20,13 @@ data Options {
   clock_slack: rules.Slack = 0s,  // how far two cameras' clocks may disagree, such as 5m
   subadult_from: rules.Days = 365,  // the age in days at which a cub becomes a subadult
   adult_from: rules.Days = 730,  // the age in days at which a subadult becomes an adult
+  // billions of steps to spend on counting a group, before giving only its bounds
+  effort: u32 = 10,
 } where subadult_from < adult_from, "--subadult-from must be below --adult-from"
 
 Options is cli.Cli {
   photos as "PHOTOS",
+  effort as "--effort N",
   speed as "--speed KMH",
   clock_slack as "--clock-slack TIME",
   subadult_from as "--subadult-from DAYS",
@@ -34,6 +37,7 @@ table Outcome     | exit_code: u8 {
   done            | 0
   bad_records     | 1
   unreadable_file | 2
+  not_counted     | 3
   lost_output     | 4
 }
 
@@ -71,10 +75,17 @@ fn run(options: Options) -> Outcome {
   survey = load(options)
   for warning in warnings.all(survey) { io.print_error("flanks: warning: {warning}") }
 
-  found = analysis.analyze(survey)
+  found = analysis.analyze(survey, Int(options.effort) * 1_000_000_000)
   output = if options.pairings { listing.text(survey, found) } else { report.text(survey, found) }
   io.write_stdout(output) catch e {
     fail Stopped { outcome: :lost_output, message: "the output is incomplete: {e}" }
+  }
+
+  if found.tally is none {
+    fail Stopped {
+      outcome: :not_counted,
+      message: "a group is too tangled to count with --effort {options.effort}",
+    }
   }
 
   :done

@@ -65,6 +65,17 @@ test "missing distances rule nothing out, with a warning" with scenarios {
   })
 }
 
+test "a group that isn't counted still has its bounds and reasons" with scenarios {
+  with_example(() => {
+    result = run_command("{example} --effort 0")
+    expect result.exit_code == 3 and result.stdout.starts_with("Animals seen: 6 to 10\n")
+    expect result.stdout.contains("Count of ways: not known")
+    expect result.stdout.contains("Group 1: 3 to 6 animals, not counted")
+    expect result.stderr == "flanks: a group is too tangled to count with --effort 0\n"
+    expect run_command("{example} --effort 0 --pairings").stdout.contains("impossible travel")
+  })
+}
+
 test "no photographs means no animals" with scenarios {
   with_example(() => {
     write_file("none.csv", "identity,side,sex,age,time,camera\n")

@@ -1,14 +1,20 @@
 // The report that people read.
+import big
 import time
+import unicode
 import unicode/wrapping
-import ./analysis { Analysis }
+import ./analysis { Analysis, GroupResult }
 import ./groups { Flank }
 import ./rules { Rule }
 import ./survey { Side, Survey }
+import ./tally { Tally }
+
+const caution = "These are counts of the ways that the records can be joined. The ways aren't "
+  + "equally likely, so this is not a probability or a population estimate."
 
 pub fn text(survey: Survey, found: Analysis) -> Text {
-  var sections: List<Text> = [bounds(survey, found), evidence(survey, found)]
-  for at, _ in found.groups { sections.push(group_section(survey, found, at)) }
+  var sections: List<Text> = [bounds(survey, found), whole_tally(found), evidence(survey, found)]
+  for at, each in found.groups { sections.push(group_section(survey, at + 1, each)) }
   sections.join("\n")
 }
 
@@ -26,6 +32,22 @@ fn bounds(survey: Survey, found: Analysis) -> Text {
   }
 
   out
+}
+
+fn whole_tally(found: Analysis) -> Text {
+  tally = found.tally else return "Count of ways: not known\n"
+    + paragraph("A group below was too tangled to count. The bounds are still exact.")
+
+  "Count of ways: {number(tally.total())}\n" + tally_table(tally) + paragraph(caution)
+}
+
+fn tally_table(tally: Tally) -> Text {
+  var rows: List<List<Text>> = [["", "animals", "count of ways"]]
+  for joins, ways in reverse tally.ways {
+    rows.push(["", "{tally.most_animals - joins}", number(ways)])
+  }
+
+  unicode.format_table(rows, [:left, :right, :right])
 }
 
 fn evidence(survey: Survey, found: Analysis) -> Text {
@@ -54,12 +76,16 @@ fn evidence(survey: Survey, found: Analysis) -> Text {
   )
 }
 
-fn group_section(survey: Survey, found: Analysis, at: Size) -> Text {
-  group = found.groups[at]
-  most = group.members.size
-  var out = "Group {at + 1}: {span(most - group.most_pairs().size, most)} animals\n"
-  for side in Side.all { out += side_list(survey, side, group.members) }
-  out
+fn group_section(survey: Survey, group_number: Int, found: GroupResult) -> Text {
+  members = found.group.members
+  animals = span(members.size - found.most_pairs.size, members.size)
+  names = side_list(survey, :left, members) + side_list(survey, :right, members)
+  counts = found.counts
+    else return "Group {group_number}: {animals} animals, not counted\n{names}"
+      + paragraph("Confirm more pairs, fill in sexes and distances, or raise --effort.")
+
+  "Group {group_number}: {animals} animals, {number(counts.tally.total())} ways\n{names}"
+    + tally_table(counts.tally)
 }
 
 fn side_list(survey: Survey, side: Side, flanks: [Flank]) -> Text {
@@ -74,6 +100,8 @@ fn name(survey: Survey, flank: Flank) -> Text {
     survey.rights[flank.number].name
   }
 }
+
+fn number(count: big.Nat) -> Text { count.decimal().with_commas() }
 
 fn span(fewest: Int, most: Int) -> Text {
   if fewest == most { "exactly {most}" } else { "{fewest} to {most}" }
