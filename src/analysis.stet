@@ -1,4 +1,5 @@
 // Works out what a survey allows.
+import big
 import ./groups { Group }
 import ./joining { Joining, Pair }
 import ./order
@@ -9,7 +10,7 @@ import ./tally { Tally }
 // `counts` is none if the group was too tangled to count.
 pub data GroupResult { group: Group, most_pairs: List<Pair>, counts: Counts? }
 
-pub data Counts { tally: Tally }
+pub data Counts { tally: Tally, ways_by_pair: Map<Pair, big.Nat> }
 
 pub data Analysis {
   verdicts: List<(Pair, survey.Verdict)>,
@@ -47,7 +48,22 @@ fn analyze_group(group: Group, max_steps: Int) -> GroupResult {
   tally = Tally { most_animals: group.members.size, ways: sweep.ways_by_joins() }
   if tally.ways.size != most_pairs.size + 1 { panic("the tally ends where the bounds do") }
 
-  GroupResult { group, most_pairs, counts: Counts { tally } }
+  ways_by_pair = Map.of_pairs(sweep.ways_by_pair().map(((a, b), ways) => (group.pair(a, b), ways)))
+  counts = Counts { tally, ways_by_pair }
+  if not counts.add_up() { panic("the pairs and the tally count the same joins") }
+
+  GroupResult { group, most_pairs, counts }
+}
+
+// A way with k joins is counted once in the tally, and once for each of k pairs.
+fn Counts.add_up(self) -> Bool {
+  var in_tally = big.Nat.zero(), in_pairs = big.Nat.zero()
+  for joins, ways in @tally.ways {
+    in_tally = in_tally.add(ways.mul(big.Nat.from_u64(u64(joins))))
+  }
+
+  for _, ways in @ways_by_pair { in_pairs = in_pairs.add(ways) }
+  in_tally == in_pairs
 }
 
 fn whole_tally(results: [GroupResult], most_animals: Int) -> Tally? {

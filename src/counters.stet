@@ -23,6 +23,14 @@ pub inline fn Counters.add(edit self, to: Size, source: Counters, from: Size, fa
   add_multiple(edit @digits[to * @width..(to + 1) * @width], source.number(from), factor)
 }
 
+// Adds number `i` of `a` times number `j` of `b` to number `to`, which is as wide as both together.
+pub fn Counters.add_product(edit self, to: Size, a: Counters, i: Size, b: Counters, j: Size) {
+  for place, digit in b.number(j) {
+    if digit == 0 { continue }
+    add_multiple(edit @digits[to * @width + place..(to + 1) * @width], a.number(i), digit)
+  }
+}
+
 pub fn Counters.value(self, at: Size) -> big.Nat {
   big.Nat.from_bytes(@number(at).reversed().flat_map(digit => copy digit.be_bytes()[..]))
 }
@@ -58,4 +66,8 @@ test "counters agree with big numbers" (factors: [u32; 6]) {
   }
 
   expect counters.value(1) == expected and counters.value(0) == big.Nat.from_u64(1)
+
+  var square = Counters.zeros(1, 14)
+  square.add_product(0, counters, 1, counters, 1)
+  expect square.value(0) == expected.mul(expected)
 }

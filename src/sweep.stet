@@ -6,6 +6,7 @@
 // them apart, so a *state* only says how many of each kind are free, and all the paths that reach a
 // state are counted together. The order of the visits changes the work, but never the answer.
 import big
+import parallel
 import ./counters { Counters }
 import ./groups { Group }
 
@@ -128,4 +129,80 @@ pub fn Sweep.ways_by_joins(self) -> List<big.Nat> {
     if count.is_zero() { return ways }
     ways.push(count)
   }
+}
+
+// For each two members that can be joined, with the lower first, the number of ways that join them.
+pub fn Sweep.ways_by_pair(self) -> Map<(Int, Int), big.Nat> {
+  (before, after) = (@paths_before_visits(), @paths_after_visits())
+  found = parallel.filled_by(@visits.size, at => @later_joins(at, before[at], after))
+  Map.of_pairs(found.flat_map(joins => joins))
+}
+
+// For each visit, the number of paths that lead to each state before it.
+fn Sweep.paths_before_visits(self) -> List<Counters> {
+  var before = List<Counters>(), paths = Counters.ones(1, @width)
+  for visit in @visits {
+    next = visit.advance(paths, @width, reserved_kind: none)
+    before.push(replace(edit paths, next))
+  }
+
+  before
+}
+
+// For each visit, the number of paths from each state after it to the end.
+fn Sweep.paths_after_visits(self) -> List<Counters> {
+  var after = List<Counters>(), paths = Counters.ones(1, @width)
+  for visit in reverse @visits {
+    var earlier = Counters.zeros(visit.stays.size, @width)
+    for from, to in visit.stays { earlier.add(from, paths, to) }
+    for join in visit.joins { earlier.add(join.from, paths, join.to, join.choices) }
+    after.push(replace(edit paths, earlier))
+  }
+
+  after.reverse()
+  after
+}
+
+// Carries a count of paths over this visit. One free member of `reserved_kind` can't be chosen.
+fn Visit.advance(self, paths: Counters, width: Size, reserved_kind: Int?) -> Counters {
+  var next = Counters.zeros(@states_after, width)
+  for from, to in @stays { next.add(to, paths, from) }
+  for join in @joins {
+    reserved = u32(Int(reserved_kind == Int(join.kind)))
+    next.add(join.to, paths, join.from, join.choices - reserved)
+  }
+
+  next
+}
+
+// Counts the ways that join the member of visit `start` to each later one. Members of one kind have
+// different pasts, so a kind's joins can't be shared out evenly. This follows just the paths on
+// which that member is still free.
+fn Sweep.later_joins(
+  self,
+  start: Size,
+  before: Counters,
+  after: [Counters],
+) -> List<((Int, Int), big.Nat)> {
+  own = @visits[start]
+  var paths = Counters.zeros(own.states_after, @width)
+  for from, to in own.stays { paths.add(to, before, from) }
+
+  var found = List<((Int, Int), big.Nat)>(), own_kind = own.kinds.visitor_kind
+  for at in start + 1..@visits.size {
+    kind = own_kind else break
+    visit = @visits[at]
+    var ways = Counters.zeros(1, 2 * @width)
+    for join in visit.joins {
+      if join.kind == kind { ways.add_product(0, paths, join.from, after[at], join.to) }
+    }
+
+    count = ways.value(0)
+    members = (min(own.member, visit.member), max(own.member, visit.member))
+    if not count.is_zero() { found.push((members, count)) }
+    paths = visit.advance(paths, @width, reserved_kind: kind)
+    own_kind = visit.kinds.next_kind[kind]
+  }
+
+  found
 }

@@ -21,6 +21,12 @@ fn agrees_with_the_model(size: Size, possible: [Pair], edit rng: random.Rng) {
     rng.shuffle(edit order)
     sweep = sweep_of(group, order)
     expect "{sweep.ways_by_joins()}" == "{model.by_joins(ways)}"
+
+    by_pair = sweep.ways_by_pair()
+    expect by_pair.size == own.size
+    for (a, b), count in by_pair {
+      expect "{count}" == "{ways.count(way => way.has(group.pair(a, b)))}"
+    }
   }
 }
 
