@@ -12,6 +12,21 @@ Count of ways: 44
   These are counts of the ways that the records can be joined. The ways aren't
   equally likely, so this is not a probability or a population estimate.
 
+Best two-sided photograph: the tiger known as left L2
+  Seen at Lake. Whatever its other flank is, the count of ways falls to 16 or
+  fewer. 1 other photograph is just as good.
+  if its other flank is  animals  ways left
+  right R1               6 to 9          10
+  right R2               6 to 9           8
+  right R3               6 to 9          10
+  not on record          7 to 10         16
+
+  next best  most ways left
+  right R2               16
+  left L1                20
+  left L3                20
+  right R1               20
+
 Pairings of 5 left and 6 right identities
   1 confirmed, 8 possible, 21 excluded.
   Excluded: 9 by sex, 1 by age, 2 by travel, 9 by a confirmed pair.

@@ -70,6 +70,7 @@ test "a group that isn't counted still has its bounds and reasons" with scenario
     result = run_command("{example} --effort 0")
     expect result.exit_code == 3 and result.stdout.starts_with("Animals seen: 6 to 10\n")
     expect result.stdout.contains("Count of ways: not known")
+    expect result.stdout.contains("Best two-sided photograph: not known")
     expect result.stdout.contains("Group 1: 3 to 6 animals, not counted")
     expect result.stderr == "flanks: a group is too tangled to count with --effort 0\n"
     expect run_command("{example} --effort 0 --pairings").stdout.contains("impossible travel")
@@ -81,6 +82,7 @@ test "no photographs means no animals" with scenarios {
     write_file("none.csv", "identity,side,sex,age,time,camera\n")
     result = run_command("none.csv")
     expect result.exit_code == 0 and result.stdout.starts_with("Animals seen: exactly 0\n")
+    expect result.stdout.contains("Best two-sided photograph: none is needed")
   })
 }
 

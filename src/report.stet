@@ -3,17 +3,25 @@ import big
 import time
 import unicode
 import unicode/wrapping
+import ./advice { Target }
 import ./analysis { Analysis, GroupResult }
 import ./groups { Flank }
 import ./rules { Rule }
-import ./survey { Side, Survey }
+import ./survey { Identity, Side, Survey }
 import ./tally { Tally }
+
+const shortlist_size = 5
 
 const caution = "These are counts of the ways that the records can be joined. The ways aren't "
   + "equally likely, so this is not a probability or a population estimate."
 
 pub fn text(survey: Survey, found: Analysis) -> Text {
-  var sections: List<Text> = [bounds(survey, found), whole_tally(found), evidence(survey, found)]
+  var sections: List<Text> = [
+    bounds(survey, found),
+    whole_tally(found),
+    next_photograph(survey, found),
+    evidence(survey, found),
+  ]
   for at, each in found.groups { sections.push(group_section(survey, at + 1, each)) }
   sections.join("\n")
 }
@@ -48,6 +56,49 @@ fn tally_table(tally: Tally) -> Text {
   }
 
   unicode.format_table(rows, [:left, :right, :right])
+}
+
+fn next_photograph(survey: Survey, found: Analysis) -> Text {
+  heading = "Best two-sided photograph:"
+  all = advice.targets(found) else return "{heading} not known until every group is counted\n"
+  shortlist = advice.shortlist(all, shortlist_size)
+  best = shortlist.first() else return "{heading} none is needed\n"
+
+  flank = target_flank(found, best)
+  cameras = Set.of(identity(survey, flank).photos.map(photo => survey.cameras[photo.camera]))
+  ties = all.count(other => other.most_ways_left == best.most_ways_left) - 1
+  var summary = "Seen at {cameras.keys().join(", ")}. Whatever its other flank is, the count of "
+    + "ways falls to {number(best.most_ways_left)} or fewer."
+  if ties > 0 {
+    summary += " {ties.with_noun("other photograph is", "others are")} just as good."
+  }
+
+  var others: List<List<Text>> = [["", "next best", "most ways left"]]
+  for other in shortlist[1..] {
+    others.push(["", label(survey, target_flank(found, other)), number(other.most_ways_left)])
+  }
+
+  "{heading} the tiger known as {label(survey, flank)}\n"
+    + paragraph(summary)
+    + findings_table(survey, found, best)
+    + "\n"
+    + unicode.format_table(others, [:left, :left, :right])
+}
+
+fn findings_table(survey: Survey, found: Analysis, target: Target) -> Text {
+  members = found.groups[target.group].group.members
+  var rows: List<List<Text>> = [["", "if its other flank is", "animals", "ways left"]]
+  for finding in target.findings {
+    other = if finding.partner is some(at) { label(survey, members[at]) } else { "not on record" }
+    (fewest, most) = advice.animals_after(found, target, finding)
+    rows.push(["", other, span(fewest, most), number(finding.ways_left)])
+  }
+
+  unicode.format_table(rows, [:left, :left, :left, :right])
+}
+
+fn target_flank(found: Analysis, target: Target) -> Flank {
+  found.groups[target.group].group.members[target.member]
 }
 
 fn evidence(survey: Survey, found: Analysis) -> Text {
@@ -89,17 +140,15 @@ fn group_section(survey: Survey, group_number: Int, found: GroupResult) -> Text 
 }
 
 fn side_list(survey: Survey, side: Side, flanks: [Flank]) -> Text {
-  names = flanks.filter(flank => flank.side == side).map(flank => name(survey, flank))
+  names = flanks.filter(flank => flank.side == side).map(flank => identity(survey, flank).name)
   if names.is_empty() { "" } else { paragraph("{side}: {names.join(", ")}") }
 }
 
-fn name(survey: Survey, flank: Flank) -> Text {
-  if flank.side == :left {
-    survey.lefts[flank.number].name
-  } else {
-    survey.rights[flank.number].name
-  }
+fn identity(survey: Survey, flank: Flank) -> read Identity {
+  if flank.side == :left { survey.lefts[flank.number] } else { survey.rights[flank.number] }
 }
+
+fn label(survey: Survey, flank: Flank) -> Text { "{flank.side} {identity(survey, flank).name}" }
 
 fn number(count: big.Nat) -> Text { count.decimal().with_commas() }
 
