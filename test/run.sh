@@ -1,5 +1,74 @@
 #!/bin/sh
-# Runs the built program, $PROGRAM, in an empty folder.
+# Runs the built program, $PROGRAM, in an empty folder, on a small survey and on large ones.
 set -eu
 
-"$PROGRAM" --help | grep -q -- --speed
+expect_line() {
+  grep -qE -- "$1" out || { echo "expected '$1', but got: $(head -c 600 out)"; exit 1; }
+}
+
+expect_exit() {
+  expected=$1
+  shift
+  code=0
+  "$PROGRAM" "$@" > out 2> err || code=$?
+  [ "$code" = "$expected" ] || { echo "$*: exit code $code, not $expected: $(cat err)"; exit 1; }
+}
+
+header=identity,side,sex,age,time,camera
+
+# Writes a survey with $1 identities on each side and $2 photographs of each, all at one camera.
+crowd() {
+  echo $header
+  awk -v n="$1" -v photos="$2" 'BEGIN {
+    for (i = 0; i < n; i++) for (p = 0; p < photos; p++) {
+      printf "L%d,left,,adult,2026-01-01 %02d:%02d,A\n", i, p / 60, p % 60
+      printf "R%d,right,,adult,2026-01-02 %02d:%02d,A\n", i, p / 60, p % 60
+    }
+  }'
+}
+
+# Two and two can be joined in seven ways.
+crowd 2 1 > small.csv
+expect_exit 0 small.csv
+expect_line '^Animals seen: 2 to 4$'
+expect_line '^Count of ways: 7$'
+expect_exit 0 small.csv --pairings
+expect_line '^L0,R1,possible,1,2,7,$'
+expect_exit 2 missing.csv
+
+# 10,000 photographs of 100 and 100 identities. There are 100! ways to join them all.
+crowd 100 50 > crowd.csv
+expect_exit 0 crowd.csv
+expect_line '^Animals seen: 100 to 200$'
+expect_line '^ +100 +93,326,215,443,944,152,681,699,[0-9,]*,916,864(,000){8}$'
+expect_line '^ +199 +10,000$'
+
+# 500 cubs on each side, two years apart, make 500 groups and 2^500 ways.
+{
+  echo $header
+  awk 'BEGIN { for (i = 0; i < 500; i++) {
+    printf "L%d,left,,cub,%d-01-01 00:00,A\nR%d,right,,cub,%d-01-01 00:00,A\n", i, 2000 + 2 * i, i, 2000 + 2 * i
+  } }'
+} > apart.csv
+expect_exit 0 apart.csv
+expect_line '^Count of ways: 3,273,390,607,896,141,870,[0-9,]*,589,376$'
+expect_line '^Group 500: 1 to 2 animals, 2 ways$'
+expect_exit 0 apart.csv --pairings
+[ "$(grep -c ',excluded,,,,no birth date fits' out)" = 249500 ]
+
+# A third of these pairings are ruled out with no pattern, so the count is given up in good time.
+awk 'BEGIN {
+  print "from,to,km"
+  for (i = 0; i < 100; i++) for (j = 0; j < 100; j++) {
+    printf "A%d,B%d,%d\n", i, j, (i != j && rand() < 0.33) ? 50 : 1
+  }
+}' > distances.csv
+{
+  echo $header
+  awk 'BEGIN { for (i = 0; i < 100; i++) {
+    printf "L%d,left,,,2026-01-01 00:00,A%d\nR%d,right,,,2026-01-01 01:00,B%d\n", i, i, i, i
+  } }'
+} > tangle.csv
+expect_exit 3 tangle.csv --distances distances.csv
+expect_line '^Animals seen: 100 to 200$'
+expect_line '^Count of ways: not known$'
