@@ -16,7 +16,7 @@ test "the bounds and the tally are those of a list of every way" (seed: u32) {
 
 test "with too little effort, the bounds are the same and no tally is partial" (
   seed: u32,
-  steps: u8,
+  steps: u16,
 ) {
   (records, _) = random_survey(seed)
   (quick, full) = (analyze(records, steps), analyze(records, Int.max_value()))

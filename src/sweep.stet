@@ -28,10 +28,16 @@ data Visit {
 
 pub type Sweep { visits: List<Visit>, width: Size }
 
+// Finding and storing a move costs about this much. Counting it also keeps a tangled group with few
+// members from filling the memory.
+const steps_to_plan_a_move = 600
+
 // Returns none if counting would take more than about `max_steps` steps.
 pub fn Sweep.plan(group: Group, order: [Int], max_steps: Int) -> Sweep? {
   width = counters.width_for(upper_bound(group))
-  var moves_left = max_steps / (order.size * width)
+
+  // Counting goes over each move about once for each member.
+  var moves_left = max_steps / (steps_to_plan_a_move + order.size * width)
   var visits = List<Visit>(), is_visited = List.filled(order.size, false)
   var kinds = List<List<Int>>(), states: List<List<u32>> = [[]]
   for member in order {

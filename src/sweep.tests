@@ -59,6 +59,6 @@ test "counts beyond 64 bits are exact" {
 
 test "a sweep that would take too long isn't planned" {
   [group] = groups.split(4, 4, model.pairs_where(4, 4, (_, _) => true)) else panic("one group")
-  expect Sweep.plan(group, in_turn(group), each(0, 100)) is none
-  expect Sweep.plan(group, in_turn(group), 1000) is not none
+  expect Sweep.plan(group, in_turn(group), each(0, 100, 10_000)) is none
+  expect Sweep.plan(group, in_turn(group), 100_000) is not none
 }
