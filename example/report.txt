@@ -49,3 +49,7 @@ Group 2: 1 to 2 animals, 2 ways
   animals  count of ways
         1              1
         2              1
+
+In no group: 2 animals
+  confirmed: L4+R4
+  no possible partner: right R6

@@ -6,6 +6,7 @@ import unicode/wrapping
 import ./advice { Target }
 import ./analysis { Analysis, GroupResult }
 import ./groups { Flank }
+import ./joining { Pair }
 import ./rules { Rule }
 import ./survey { Identity, Side, Survey }
 import ./tally { Tally }
@@ -23,19 +24,18 @@ pub fn text(survey: Survey, found: Analysis) -> Text {
     evidence(survey, found),
   ]
   for at, each in found.groups { sections.push(group_section(survey, at + 1, each)) }
+  sections.push(settled(survey, found))
   sections.join("\n")
 }
 
 fn bounds(survey: Survey, found: Analysis) -> Text {
   var out = "Animals seen: {span(found.fewest_animals, found.most_animals)}\n"
-  joined = found.fullest.pairs[survey.confirmed.pairs.size..].map(pair => {
-    "{survey.lefts[pair.left].name}+{survey.rights[pair.right].name}"
-  })
+  joined = found.fullest.pairs[survey.confirmed.pairs.size..]
 
   if not joined.is_empty() {
     out += paragraph(
       "{found.most_animals} if nothing is joined beyond the confirmed pairs, and "
-        + "{found.fewest_animals} if, for example, these are joined too: {joined.join(", ")}."
+        + "{found.fewest_animals} if, for example, these are joined too: {pair_list(survey, joined)}."
     )
   }
 
@@ -137,6 +137,30 @@ fn group_section(survey: Survey, group_number: Int, found: GroupResult) -> Text 
 
   "Group {group_number}: {animals} animals, {number(counts.tally.total())} ways\n{names}"
     + tally_table(counts.tally)
+}
+
+// The animals that are the same in every way. With the groups' animals, they make up the bounds.
+fn settled(survey: Survey, found: Analysis) -> Text {
+  pairs = survey.confirmed.pairs
+  var placed = Set.of(found.groups.flat_map(each => each.group.members))
+  for pair in pairs {
+    placed.extend([
+      Flank { side: :left, number: pair.left },
+      Flank { side: :right, number: pair.right },
+    ])
+  }
+
+  everyone = List.filled_by(survey.lefts.size, at => Flank { side: :left, number: at })
+    + List.filled_by(survey.rights.size, at => Flank { side: :right, number: at })
+  alone = everyone.filter(flank => not placed.has(flank)).map(flank => label(survey, flank))
+  var out = "In no group: {(pairs.size + alone.size).with_noun("animal", "animals")}\n"
+  if not pairs.is_empty() { out += paragraph("confirmed: {pair_list(survey, pairs)}") }
+  if not alone.is_empty() { out += paragraph("no possible partner: {alone.join(", ")}") }
+  out
+}
+
+fn pair_list(survey: Survey, pairs: [Pair]) -> Text {
+  pairs.map(pair => "{survey.lefts[pair.left].name}+{survey.rights[pair.right].name}").join(", ")
 }
 
 fn side_list(survey: Survey, side: Side, flanks: [Flank]) -> Text {
