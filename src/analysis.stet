@@ -23,6 +23,8 @@ pub data Analysis {
 
 // `max_steps` limits the work of counting each group.
 pub fn analyze(records: Survey, max_steps: Int) -> Analysis {
+  claim every pair in records.confirmed.pairs { result.fullest.pairs.has(pair) }
+
   verdicts = records.verdicts()
   possible =
     verdicts.filter_map(((pair, verdict)) => if verdict is :possible { pair } else { none })

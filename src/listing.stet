@@ -40,6 +40,7 @@ table status(verdict: Verdict) -> Str {
   :taken(_) or :impossible(_) => "excluded"
 }
 
+// An exclusion is never listed without a reason.
 fn reason(survey: Survey, verdict: Verdict) -> Text {
   claim result.is_empty() == (verdict is :confirmed | :possible)
 
