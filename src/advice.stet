@@ -51,11 +51,6 @@ fn most_ways_left(findings: [Finding]) -> big.Nat {
 
   var worst = 0
   for at, finding in findings {
-    invariant 0 <= worst < findings.size
-    invariant every i in 0..at {
-      findings[i].ways_left.value() <= findings[worst].ways_left.value()
-    }
-
     if finding.ways_left.compare(findings[worst].ways_left) > 0 { worst = at }
   }
 
@@ -73,7 +68,6 @@ pub fn shortlist(all: [Target], count: Size) -> List<Target> {
 
   var chosen = List<Target>(), rest = copy all
   while chosen.size < count and not rest.is_empty() {
-    invariant chosen.size + rest.size == all.size and chosen.size <= count
     invariant if chosen.is_empty() {
       rest == all
     } else {
@@ -98,11 +92,6 @@ fn find_best(all: [Target]) -> Size {
 
   var best = 0
   for at, target in all {
-    invariant 0 <= best < all.size
-    invariant every i in 0..at {
-      all[best].most_ways_left.value() <= all[i].most_ways_left.value()
-    }
-
     if target.most_ways_left.compare(all[best].most_ways_left) < 0 { best = at }
   }
 

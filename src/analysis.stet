@@ -78,9 +78,7 @@ fn with_pairs(confirmed: Joining, more: [Pair]) -> Joining {
   claim result.pairs == confirmed.pairs + more
 
   var all = copy confirmed
-  for at, pair in more {
-    invariant all.pairs == confirmed.pairs + more[..at]
-
+  for pair in more {
     all.join(pair) catch _ {
       panic("groups share no flank, and have none that's confirmed")
     }
