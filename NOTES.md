@@ -24,3 +24,19 @@
 4. The bounds and tallies are exact: each way is counted once, and nothing is rounded or sampled.
 5. No other two-sided photograph is sure to leave fewer ways than the one that's recommended.
 6. A share of the ways is shown as a count, and never as a chance or a population estimate.
+
+## Other rules
+
+- Names of identities, cameras and columns ignore case and the spaces around them. The first
+  spelling is the one that's shown. Other columns, and rows with only commas, are ignored.
+- A left and a right identity that share a name are unrelated unless they're confirmed.
+- `l`, `r`, `f`, `m`, `u` (for sex) and `sub-adult` are accepted. A time may have seconds, and a `T`
+  in place of the space.
+- An identity whose own photographs clash is refused, since a record or an assumption must be wrong.
+- A flank that's confirmed with two partners is refused, and so is one with no photograph.
+- Two cameras with no distance rule nothing out, and get a warning. Two different distances for the
+  same cameras are refused. Distances are rounded down to the metre.
+- A tiger of unknown age can still clash on age, if it was seen before the other was born.
+- An exclusion gives one reason: a confirmed pair if there is one, then sex, age and travel.
+- Photographs that are equally good are listed by group, then left before right, then as they come
+  in the file. The report says how many tie for best.
