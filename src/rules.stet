@@ -23,7 +23,15 @@ pub data Assumptions { speed: Speed, clock_slack: Slack, subadult_from: Days, ad
 // The distances that are known. Each is stored once, with the lower camera first.
 pub type Distances { known: Map<(Camera, Camera), Kilometres> = Map() }
 
-pub fn Distances.new() -> Distances { Distances {} }
+pub fn Distances.new() -> Distances {
+  claim every a: Camera {
+    every b: Camera {
+      if a == b { result.between(a, b) == 0 } else { result.between(a, b) is none }
+    }
+  }
+
+  Distances {}
+}
 
 pub fn Distances.between(self, a: Camera, b: Camera) -> Kilometres? {
   if a == b { return 0 }
@@ -35,6 +43,13 @@ pub fn Distances.add(edit self, a: Camera, b: Camera, distance: Kilometres) -> B
   claim result == ((old self).between(a, b) is none or (old self).between(a, b) == distance)
   claim if result { @between(a, b) == distance and @between(b, a) == distance }
   claim if not result { identical(self, old self) }
+
+  // Every other distance stays as it was, whether it was known or not.
+  claim every c: Camera {
+    every d: Camera {
+      (c, d) == (a, b) or (c, d) == (b, a) or @between(c, d) == (old self).between(c, d)
+    }
+  }
 
   if @between(a, b) is some(known) { return known == distance }
   @known[(min(a, b), max(a, b))] = distance
