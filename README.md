@@ -38,7 +38,8 @@ photographs clash:
 | age | no birth date fits both age classes at those times | `--subadult-from 365`, `--adult-from 730` (days) |
 | travel | the cameras are too far apart for the time between them | `--speed 10` (km/h) |
 
-If the cameras' clocks may disagree, allow for it with `--clock-slack 5m`, say.
+If the cameras' clocks may disagree, allow for it with `--clock-slack 5m`, say. One error in the
+clocks has to suit both the ages and the journey.
 
 The exit code is 0 on success, 1 for a mistake in the records, 2 for a wrong option or a file that
 can't be read, 3 if a group was too tangled to count, and 4 if output was lost.
@@ -55,7 +56,7 @@ minutes and several GB. Judging the pairings of 50,000 photographs takes about t
 
 **Proved,** for the records as they were read:
 
-- A real tiger that keeps to the assumptions is never ruled out by sex, age or travel.
+- Two photographs clash exactly when no tiger that keeps to the assumptions could be in both.
 - A pairing is possible exactly when neither flank is confirmed and no two of its photographs clash.
   Every other pairing is confirmed, or is excluded for a reason that's true.
 - The confirmed pairs never join a flank twice. Nor does the way that's shown with the fewest
@@ -68,4 +69,4 @@ agrees with its counts by pair.
 **Only tested:** that the bounds, the tallies, and the counts by pair and by photograph are right,
 which includes that no counted way joins a flank twice or parts a confirmed pair. They're compared
 with a list of every way on small surveys, and with known formulas on large ones. Also only tested
-are reading the files, that the rules catch every clash they should, and the wording of the output.
+are reading the files, and the wording of the output.

@@ -44,6 +44,24 @@ test "each assumption reaches the rules" with scenarios {
   })
 }
 
+test "a journey that only the age classes rule out says so" with scenarios {
+  with_example(() => {
+    write_file(
+      "two.csv",
+      """
+        identity,side,sex,age,time,camera
+        L1,left,,adult,2026-01-01 10:00,Ford
+        R1,right,,subadult,2026-01-01 10:20,Gate
+        """,
+    )
+    result = run_command("two.csv --distances distances.csv --clock-slack 25m --pairings")
+    expect result.stdout.lines()[1]
+      == "L1,R1,excluded,,,,impossible travel: 6 km in 20m0s "
+        + "from Ford at 2026-01-01 10:00:00 (line 2) to Gate at 2026-01-01 10:20:00 (line 3) "
+        + "given the ages (adult and subadult)"
+  })
+}
+
 test "a confirmed pair that breaks a rule stays together, with a warning" with scenarios {
   with_example(() => {
     write_file("confirmed.csv", "left,right\nL1,R4\n")

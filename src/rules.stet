@@ -72,7 +72,7 @@ pub fn Rule.is_broken_by(
     :sex => sexes_differ(a.sex, b.sex)
     :age => is_surely_older(a, b, assumed) or is_surely_older(b, a, assumed)
     :travel => distances.between(a.camera, b.camera) is some(distance)
-      and is_too_far(distance, max(a.time - b.time, b.time - a.time), assumed)
+      and is_too_far(distance, most_time_apart(a, b, assumed), assumed)
   }
 }
 
@@ -108,9 +108,28 @@ fn is_surely_older(a: Photo, b: Photo, assumed: Assumptions) -> Bool {
   a_born_by + assumed.clock_slack.micros() <= b_born_after
 }
 
+// The most microseconds that there can really have been between two photographs of one tiger.
+fn most_time_apart(a: Photo, b: Photo, assumed: Assumptions) -> Int {
+  max(max(most_time_after(a, b, assumed), most_time_after(b, a, assumed)), 0)
+}
+
+// The most microseconds by which `a` can really have come after `b`. The clocks may be out, but not
+// so far that the tiger would have outgrown its class in `a`.
+fn most_time_after(a: Photo, b: Photo, assumed: Assumptions) -> Int {
+  by_clocks = a.time.micros() - b.time.micros() + assumed.clock_slack.micros()
+  end_day = a.age.end_day(assumed) else return by_clocks
+  min(by_clocks, (end_day - b.age.first_day(assumed)) * micros_per_day - 1)
+}
+
+// True if the clocks alone would leave time for this journey, so that a travel clash rests on the
+// age classes too.
+pub fn clocks_allow(a: Photo, b: Photo, distance: Kilometres, assumed: Assumptions) -> Bool {
+  gap = max(a.time - b.time, b.time - a.time)
+  not is_too_far(distance, gap.micros() + assumed.clock_slack.micros(), assumed)
+}
+
 // Multiplies where it could divide, so that travel at exactly the top speed is never rounded out.
-fn is_too_far(distance: Kilometres, gap: Duration, assumed: Assumptions) -> Bool {
-  micros = gap.micros() + assumed.clock_slack.micros()
+fn is_too_far(distance: Kilometres, micros: Int, assumed: Assumptions) -> Bool {
   i128(distance.units) * micros_per_hour > i128(assumed.speed.units) * micros
 }
 
@@ -126,32 +145,64 @@ spec fn has_class(age: Int, class: AgeClass, assumed: Assumptions) -> Bool {
   }
 }
 
-// `a_time` and `b_time` are when the photographs were really taken, whatever the clocks said.
-spec fn clocks_fit(a: Photo, b: Photo, a_time: Int, b_time: Int, assumed: Assumptions) -> Bool {
-  error = (a.time.micros() - b.time.micros()) - (a_time - b_time)
-  max(error, -error) <= assumed.clock_slack.micros()
-}
+// `a_time` and `b_time` are when two photographs of it were really taken, whatever the clocks said.
+pub spec data Tiger { sex: Sex, born: Int, a_time: Int, b_time: Int }
 
-// A tiger that really was in both photographs, and that kept to the assumptions, breaks no rule.
-pub proof fn a_real_tiger_is_never_ruled_out(
+// True if this tiger could be in both photographs, and keep to the assumptions.
+pub spec fn Tiger.fits(
+  self,
   a: Photo,
   b: Photo,
   distances: Distances,
   assumed: Assumptions,
-  sex: Sex,
-  born: Int,
-  a_time: Int,
-  b_time: Int,
-  metres_walked: Size,
+) -> Bool {
+  gap = @a_time - @b_time
+  clock_error = a.time.micros() - b.time.micros() - gap
+  (a.sex == @sex or a.sex == :unknown)
+    and (b.sex == @sex or b.sex == :unknown)
+    and has_class(@a_time - @born, a.age, assumed)
+    and has_class(@b_time - @born, b.age, assumed)
+    and max(clock_error, -clock_error) <= assumed.clock_slack.micros()
+    and if distances.between(a.camera, b.camera) is some(km) {
+      km.units * 3_600_000_000 <= assumed.speed.units * max(gap, -gap)
+    }
+}
+
+// A tiger that really was in both photographs, and that kept to the assumptions, breaks no rule.
+pub proof fn a_real_tiger_is_never_ruled_out(
+  tiger: Tiger,
+  a: Photo,
+  b: Photo,
+  distances: Distances,
+  assumed: Assumptions,
 ) {
-  require a.sex == sex or a.sex == :unknown, b.sex == sex or b.sex == :unknown
-  require has_class(a_time - born, a.age, assumed), has_class(b_time - born, b.age, assumed)
-  require clocks_fit(a, b, a_time, b_time, assumed)
-  require metres_walked * 3_600_000_000
-    <= assumed.speed.units * max(a_time - b_time, b_time - a_time)
-  require if distances.between(a.camera, b.camera) is some(km) { km.units <= metres_walked }
+  require tiger.fits(a, b, distances, assumed)
 
   claim every rule: Rule { not rule.is_broken_by(a, b, distances, assumed) }
+}
+
+// The rules let nothing else through: if two photographs break none, one tiger fits them both.
+pub proof fn what_breaks_no_rule_could_be_one_tiger(
+  a: Photo,
+  b: Photo,
+  distances: Distances,
+  assumed: Assumptions,
+) {
+  require every rule: Rule { not rule.is_broken_by(a, b, distances, assumed) }
+
+  claim any tiger: Tiger { tiger.fits(a, b, distances, assumed) }
+
+  prove not Rule.sex.is_broken_by(a, b, distances, assumed)
+  prove not Rule.age.is_broken_by(a, b, distances, assumed)
+  prove not Rule.travel.is_broken_by(a, b, distances, assumed)
+
+  // The tiger that had the longest for its journey, and is as young as its age classes allow.
+  (a_later, b_later) = (most_time_after(a, b, assumed), most_time_after(b, a, assumed))
+  gap = if a_later >= b_later { a_later } else { -b_later }
+  born =
+    min(gap - a.age.first_day(assumed) * micros_per_day, -b.age.first_day(assumed) * micros_per_day)
+  tiger = Tiger { sex: if a.sex == :unknown { b.sex } else { a.sex }, born, a_time: gap, b_time: 0 }
+  prove tiger.fits(a, b, distances, assumed)
 }
 
 // It makes no difference which photograph is of the left flank.

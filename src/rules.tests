@@ -60,3 +60,15 @@ test "clock slack allows that much more time" {
   expect broken(photo(0s), photo(25m - 1s, camera: 1), slack) == [:travel]
   expect broken(photo(0s, :adult), photo(4m, :subadult), slack) == []
 }
+
+test "the clocks can't be out one way for the ages, and the other way for the journey" {
+  // The subadult has to come first, which leaves under 5 of the 45 minutes that the clocks allow.
+  slack = Assumptions { ..usual, clock_slack: 25m }
+  expect broken(photo(0s, :adult), photo(20m, :subadult, camera: 1), slack) == [:travel]
+  expect broken(photo(0s, :adult), photo(20m, :subadult), slack) == []
+  expect broken(photo(0s, :subadult), photo(20m, :adult, camera: 1), slack) == []
+
+  more_slack = Assumptions { ..usual, clock_slack: 50m }
+  expect broken(photo(0s, :adult), photo(20m, :subadult, camera: 1), more_slack) == []
+  expect broken(photo(0s, :adult), photo(20m + 1s, :subadult, camera: 1), more_slack) == [:travel]
+}

@@ -19,7 +19,14 @@ pub fn clash(survey: Survey, found: Clash) -> Text {
         survey.distances.between(a.camera, b.camera) else panic("a travel clash has a distance")
       km = distance.text().without_trailing_zeros()
       route = "from {place_at(survey, early)} to {place_at(survey, late)}"
-      "impossible travel: {km} km in {time.format_duration(late.time - early.time)} {route}"
+      journey = "{km} km in {time.format_duration(late.time - early.time)} {route}"
+      ages = if rules.clocks_allow(a, b, distance, survey.assumed) {
+        " given the ages ({early.age} and {late.age})"
+      } else {
+        ""
+      }
+
+      "impossible travel: {journey}{ages}"
     }
   }
 }
