@@ -24,10 +24,10 @@ pub data Analysis {
 // `max_steps` limits the work of counting each group.
 pub fn analyze(records: Survey, max_steps: Int) -> Analysis {
   claim every pair in records.confirmed.pairs { result.fullest.pairs.has(pair) }
+  claim result.verdicts == records.verdicts()
 
   verdicts = records.verdicts()
-  possible =
-    verdicts.filter_map(((pair, verdict)) => if verdict is :possible { pair } else { none })
+  possible = possible_pairs(verdicts)
   results = groups.split(records.lefts.size, records.rights.size, possible)
     .map(group => analyze_group(group, max_steps))
   fullest = with_pairs(records.confirmed, results.flat_map(each => each.most_pairs))
@@ -41,6 +41,12 @@ pub fn analyze(records: Survey, max_steps: Int) -> Analysis {
     most_animals,
     fullest,
   }
+}
+
+fn possible_pairs(verdicts: [(Pair, survey.Verdict)]) -> List<Pair> {
+  claim every pair: Pair { result.has(pair) == verdicts.has((pair, :possible)) }
+
+  verdicts.filter_map(((pair, verdict)) => if verdict is :possible { pair } else { none })
 }
 
 fn analyze_group(group: Group, max_steps: Int) -> GroupResult {

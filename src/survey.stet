@@ -54,6 +54,17 @@ fn Survey.clash_by(self, rule: Rule, a: Identity, b: Identity) -> Clash? {
   none
 }
 
+pub spec fn Survey.has(self, pair: Pair) -> Bool {
+  pair.left < @lefts.size and pair.right < @rights.size
+}
+
+// Neither flank is confirmed, and no two of their photographs clash.
+pub spec fn Survey.allows(self, pair: Pair) -> Bool {
+  @has(pair)
+    and (every own in @confirmed.pairs { own.left != pair.left and own.right != pair.right })
+    and every rule: Rule { @obey(rule, @lefts[pair.left], @rights[pair.right]) }
+}
+
 pub type Verdict =
   | confirmed
   | possible
@@ -64,9 +75,7 @@ pub fn Survey.verdict(self, pair: Pair) -> Verdict {
   require pair.left < @lefts.size, pair.right < @rights.size
 
   claim (result is :confirmed) == @confirmed.pairs.has(pair)
-  claim (result is :possible)
-    == ((every own in @confirmed.pairs { own.left != pair.left and own.right != pair.right })
-      and every rule: Rule { @obey(rule, @lefts[pair.left], @rights[pair.right]) })
+  claim (result is :possible) == @allows(pair)
 
   // Each reason that's given is true.
   claim if result is :taken(own) {
@@ -87,9 +96,26 @@ pub fn Survey.verdict(self, pair: Pair) -> Verdict {
 
 // The verdict on every pairing, by left identity and then by right.
 pub fn Survey.verdicts(self) -> List<(Pair, Verdict)> {
+  // Every pairing is judged exactly once, and nothing else is.
+  claim every pair: Pair { result.count(row => row.0 == pair) == Int(@has(pair)) }
+  claim every row in result { @has(row.0) and row.1 == @verdict(row.0) }
+
   var all = List<(Pair, Verdict)>()
   for left in 0..@lefts.size {
+    invariant every pair: Pair {
+      all.count(row => row.0 == pair) == Int(@has(pair) and pair.left < left)
+    }
+
+    invariant every row in all { @has(row.0) and row.1 == @verdict(row.0) }
+
     for right in 0..@rights.size {
+      invariant every pair: Pair {
+        all.count(row => row.0 == pair)
+          == Int(@has(pair) and (pair.left < left or (pair.left == left and pair.right < right)))
+      }
+
+      invariant every row in all { @has(row.0) and row.1 == @verdict(row.0) }
+
       pair = Pair { left, right }
       all.push((pair, @verdict(pair)))
     }
