@@ -6,34 +6,183 @@ import ./survey { Side }
 // An identity, by its side and its position in that side's list.
 pub data Flank { side: Side, number: Size }
 
-// Flanks that are linked by possible pairings, with the left ones first. For each member,
-// `partners` has the members that it could be joined to, by their positions in `members`.
-pub data Group { members: List<Flank>, partners: List<List<Int>> }
+pub fn left_of(pair: Pair) -> Flank { Flank { side: :left, number: pair.left } }
+pub fn right_of(pair: Pair) -> Flank { Flank { side: :right, number: pair.right } }
+
+// No flank is repeated, and the left ones come first.
+spec fn are_in_order(flanks: [Flank]) -> Bool {
+  every j in 0..flanks.size {
+    every i in 0..j {
+      flanks[i] != flanks[j] and (flanks[i].side == :left or flanks[j].side == :right)
+    }
+  }
+}
+
+// Flanks that are linked by possible pairings. For each member, `partners` has the members that it
+// could be joined to, by their positions in `members`.
+pub type Group { pub readonly members: List<Flank>, pub readonly partners: List<List<Int>> }
+  claim are_in_order(@members)
+  claim @partners.size == @members.size
+  // Partners are on opposite sides, and each lists the other once.
+  claim every a, own in @partners {
+    own.all_distinct(b => b) and every b in own {
+      0 <= b < @members.size and @members[a].side != @members[b].side and @partners[b].has(a)
+    }
+  }
+
+// True if this is one of the group's pairings.
+pub spec fn Group.has(self, pair: Pair) -> Bool {
+  any a in 0..@members.size {
+    any b in 0..@members.size {
+      @members[a] == left_of(pair) and @members[b] == right_of(pair) and @partners[a].has(b)
+    }
+  }
+}
 
 // A flank that has no possible pairing is in no group.
 pub fn split(left_count: Size, right_count: Size, possible: [Pair]) -> List<Group> {
-  var partners = List.filled(left_count + right_count, List<Int>())
-  for pair in possible {
-    partners[pair.left].push(left_count + pair.right)
-    partners[left_count + pair.right].push(pair.left)
+  require every pair in possible { pair.left < left_count and pair.right < right_count }
+
+  // The groups hold all the possible pairings, and no others.
+  claim every pair in possible {
+    any group in result { group.has(pair) }
   }
 
-  var groups = List<Group>(), position = List.filled(partners.size, 0)
-  for nodes in graph.Graph.of_lists(partners).connected_components().to_lists() {
-    if nodes.size == 1 { continue }
-    for at, node in nodes { position[node] = at }
-    members = nodes.map(node => {
-      if node < left_count { return Flank { side: :left, number: node } }
-      Flank { side: :right, number: node - left_count }
-    })
+  claim every group in result {
+    every pair: Pair {
+      if group.has(pair) { possible.has(pair) }
+    }
+  }
 
-    groups.push(Group {
-      members,
-      partners: nodes.map(node => partners[node].map(other => position[other])),
-    })
+  // No flank is in two groups.
+  claim every j in 0..result.size {
+    every i in 0..j {
+      every flank in result[i].members { not result[j].members.has(flank) }
+    }
+  }
+
+  labels = Labels.of(left_count, right_count, possible)
+  flanks = every_flank(left_count, right_count)
+  pairings = Set.of(possible)
+  used = Set.of(possible.map(pair => labels.get(left_of(pair)))).keys()
+  var groups = List<Group>()
+  for at, label in used {
+    invariant groups.size == at
+    invariant every i, group in groups {
+      every flank: Flank {
+        group.members.has(flank) == (flanks.has(flank) and labels.get(flank) == used[i])
+      }
+    }
+
+    invariant every group in groups {
+      every pair: Pair {
+        group.has(pair)
+          == (possible.has(pair)
+            and group.members.has(left_of(pair))
+            and group.members.has(right_of(pair)))
+      }
+    }
+
+    groups.push(Group.of(labels.select(flanks, label), pairings))
+  }
+
+  prove every pair in possible {
+    any group in groups { group.has(pair) }
+  } by {
+    prove used.has(labels.get(left_of(pair)))
+    prove flanks.has(left_of(pair)) and flanks.has(right_of(pair))
+    if used.find(labels.get(left_of(pair))) is some(at) { prove groups[at].has(pair) }
   }
 
   groups
+}
+
+pub fn every_flank(left_count: Size, right_count: Size) -> List<Flank> {
+  claim are_in_order(result)
+  claim every flank: Flank {
+    result.has(flank) == (flank.number < if flank.side == :left { left_count } else { right_count })
+  }
+
+  all = List.filled_by(left_count, number => Flank { side: :left, number })
+    + List.filled_by(right_count, number => Flank { side: :right, number })
+  prove every flank: Flank {
+    if flank.side == :left {
+      flank.number >= left_count or all[flank.number] == flank
+    } else {
+      flank.number >= right_count or all[left_count + flank.number] == flank
+    }
+  }
+
+  all
+}
+
+// A number for each flank, which it shares with the flanks that it's linked to.
+data Labels { left_count: Size, by_node: List<u32> }
+
+fn Labels.get(self, flank: Flank) -> u32? {
+  @by_node.get(if flank.side == :left { flank.number } else { @left_count + flank.number })
+}
+
+// The library doesn't claim that its components are right, so this checks what the counts rely on.
+fn Labels.of(left_count: Size, right_count: Size, possible: [Pair]) -> Labels {
+  claim every pair in possible { result.get(left_of(pair)) == result.get(right_of(pair)) }
+
+  var links = List.filled(left_count + right_count, List<Int>())
+  for pair in possible { links[pair.left].push(left_count + pair.right) }
+  labels = Labels { left_count, by_node: graph.Graph.of_lists(links).connected_components().labels }
+  if possible.any(pair => labels.get(left_of(pair)) != labels.get(right_of(pair))) {
+    panic("no possible pairing crosses between groups")
+  }
+
+  labels
+}
+
+fn Labels.select(self, flanks: [Flank], label: u32?) -> List<Flank> {
+  proved require are_in_order(flanks)
+
+  claim are_in_order(result)
+  claim every flank: Flank {
+    result.has(flank) == (flanks.has(flank) and @get(flank) == label)
+  }
+
+  flanks.filter(flank => @get(flank) == label)
+}
+
+fn Group.of(members: [Flank], pairings: Set<Pair>) -> Group {
+  proved require are_in_order(members)
+
+  claim result.members == members
+  claim every pair: Pair {
+    result.has(pair)
+      == (pairings.has(pair) and members.has(left_of(pair)) and members.has(right_of(pair)))
+  }
+
+  Group { members, partners: members.map(flank => partners_of(flank, members, pairings)) }
+}
+
+fn partners_of(flank: Flank, members: [Flank], pairings: Set<Pair>) -> List<Int> {
+  claim result.all_distinct(at => at)
+  claim every at in result { 0 <= at < members.size }
+  claim every at, other in members { result.has(at) == are_linked(flank, other, pairings) }
+
+  var partners = List<Int>()
+  for at, other in members {
+    invariant partners.all_distinct(i => i)
+    invariant every i in partners { 0 <= i < at }
+    invariant every i in 0..at { partners.has(i) == are_linked(flank, members[i], pairings) }
+
+    if are_linked(flank, other, pairings) { partners.push(at) }
+  }
+
+  partners
+}
+
+fn are_linked(a: Flank, b: Flank, pairings: Set<Pair>) -> Bool {
+  match (a.side, b.side) {
+    (:left, :right) => pairings.has(Pair { left: a.number, right: b.number })
+    (:right, :left) => pairings.has(Pair { left: b.number, right: a.number })
+    else => false
+  }
 }
 
 // The pair that two members make, given in either order.
