@@ -1,6 +1,7 @@
 // Splits the possible pairings into groups that can't affect each other.
 import graph
-import ./joining { Pair }
+import ./joining { Pair, joins_no_flank_twice }
+import ./matching
 import ./survey { Side }
 
 // An identity, by its side and its position in that side's list.
@@ -190,25 +191,52 @@ pub fn Group.pair(self, a: Size, b: Size) -> Pair {
   Pair { left: @members[min(a, b)].number, right: @members[max(a, b)].number }
 }
 
-// As many pairs as can be joined at once, without the members in `absent`. This needs no counting,
-// so it's quick for a group of any size.
-pub fn Group.most_pairs(self, absent: [Int] = []) -> List<Pair> {
-  var edges = List<(Int, Int)>()
+// The group's pairings, without those of the members in `absent`.
+pub fn Group.pairs(self, absent: [Int]) -> List<Pair> {
+  claim every pair: Pair { result.has(pair) == @has_without(pair, absent) }
+
+  var pairs = List<Pair>()
   for member, partners in @partners {
-    for other in partners {
-      if member < other and not absent.has(member) and not absent.has(other) {
-        edges.push((member, other))
+    invariant every pair: Pair {
+      pairs.has(pair) == (@has_without(pair, absent) and @members[..member].has(left_of(pair)))
+    }
+
+    if @members[member].side == :right or absent.has(member) { continue }
+    for at, other in partners {
+      invariant every pair: Pair {
+        pairs.has(pair)
+          == (@has_without(pair, absent)
+            and (@members[..member].has(left_of(pair))
+              or (@members[member] == left_of(pair)
+                and any i in 0..at { @members[partners[i]] == right_of(pair) })))
       }
+
+      if not absent.has(other) { pairs.push(@pair(member, other)) }
     }
   }
 
-  network = graph.Network.from_edges(@members.size, edges) else panic("partners are members")
-  var pairs = List<Pair>()
-  for member, partner in network.maximum_matching() {
-    if partner is some(other) and member < other { pairs.push(@pair(member, other)) }
+  pairs
+}
+
+pub spec fn Group.has_without(self, pair: Pair, absent: [Int]) -> Bool {
+  @has(pair) and every at, flank in @members {
+    if absent.has(at) { flank != left_of(pair) and flank != right_of(pair) }
+  }
+}
+
+pub spec fn Group.has_way(self, way: [Pair], absent: [Int]) -> Bool {
+  joins_no_flank_twice(way) and every pair in way { @has_without(pair, absent) }
+}
+
+// As many pairs as can be joined at once, without the members in `absent`. This needs no counting,
+// so it's quick for a group of any size.
+pub fn Group.most_pairs(self, absent: [Int] = []) -> List<Pair> {
+  claim @has_way(result, absent)
+  claim every way: List<Pair> {
+    if @has_way(way, absent) { way.size <= result.size }
   }
 
-  pairs
+  matching.fullest(@pairs(absent))
 }
 
 test "groups leave out flanks with no partner, and a join can make way for two" {

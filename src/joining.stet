@@ -3,13 +3,16 @@
 // A left and a right identity, by their positions in the survey's lists.
 pub data Pair { left: Size, right: Size }
 
-pub type Joining { pub readonly pairs: List<Pair> = [] }
-  // No identity is joined to two others.
-  claim every i in 0..@pairs.size {
+pub spec fn joins_no_flank_twice(pairs: [Pair]) -> Bool {
+  every i in 0..pairs.size {
     every j in 0..i {
-      @pairs[i].left != @pairs[j].left and @pairs[i].right != @pairs[j].right
+      pairs[i].left != pairs[j].left and pairs[i].right != pairs[j].right
     }
   }
+}
+
+pub type Joining { pub readonly pairs: List<Pair> = [] }
+  claim joins_no_flank_twice(@pairs)
 
 pub fn Joining.new() -> Joining {
   claim result.pairs.is_empty()
