@@ -1,7 +1,9 @@
 // Works out what a survey allows.
+part proofs/analysis
+
 import big
 import ./groups { Group }
-import ./joining { Joining, Pair }
+import ./joining { Joining, Pair, joins_no_flank_twice }
 import ./order
 import ./survey { Survey }
 import ./sweep { Sweep }
@@ -21,16 +23,54 @@ pub data Analysis {
   tally: Tally?,  // none unless every group was counted
 }
 
+// No way of joining this group has more pairs than `most_pairs`, which is one itself.
+pub spec fn GroupResult.is_fullest(self) -> Bool {
+  @group.has_way(@most_pairs, []) and every way: List<Pair> {
+    if @group.has_way(way, []) { way.size <= @most_pairs.size }
+  }
+}
+
+// The groups hold just the possible pairings, with no flank in two of them.
+pub spec fn are_groups_of(results: [GroupResult], records: Survey) -> Bool {
+  (every pair: Pair {
+    records.allows(pair) == any each in results { each.group.has(pair) }
+  })
+    and every j in 0..results.size {
+      every i in 0..j {
+        every flank in results[i].group.members { not results[j].group.members.has(flank) }
+      }
+    }
+}
+
 // `max_steps` limits the work of counting each group.
 pub fn analyze(records: Survey, max_steps: Int) -> Analysis {
-  claim every pair in records.confirmed.pairs { result.fullest.pairs.has(pair) }
   claim result.verdicts == records.verdicts()
+  claim are_groups_of(result.groups, records)
+  claim every each in result.groups { each.is_fullest() }
+
+  // No way is outside the bounds.
+  claim every way: List<Pair> {
+    if records.is_way(way) {
+      result.fewest_animals <= records.animals_in(way) <= result.most_animals
+    }
+  }
+
+  // Each bound is reached: by the way that's shown, and by the confirmed pairs alone.
+  claim records.is_way(result.fullest.pairs)
+    and records.animals_in(result.fullest.pairs) == result.fewest_animals
+  claim records.is_way(records.confirmed.pairs)
+    and records.animals_in(records.confirmed.pairs) == result.most_animals
+
+  // The report relies on this order to name the extra joins.
+  claim records.confirmed.pairs.is_prefix_of(result.fullest.pairs)
 
   verdicts = records.verdicts()
-  possible = possible_pairs(verdicts)
-  results = groups.split(records.lefts.size, records.rights.size, possible)
-    .map(group => analyze_group(group, max_steps))
-  fullest = with_pairs(records.confirmed, results.flat_map(each => each.most_pairs))
+  prove every pair: Pair { verdicts.has((pair, :possible)) == records.allows(pair) } by {
+    prove verdicts.count(row => row.0 == pair) == Int(records.has(pair))
+  }
+
+  results = analyze_groups(records, possible_pairs(verdicts), max_steps)
+  fullest = fullest_way(records, results)
   identities = records.lefts.size + records.rights.size
   most_animals = identities - records.confirmed.pairs.size
   Analysis {
@@ -43,6 +83,18 @@ pub fn analyze(records: Survey, max_steps: Int) -> Analysis {
   }
 }
 
+fn analyze_groups(records: Survey, possible: [Pair], max_steps: Int) -> List<GroupResult> {
+  proved require every pair: Pair { possible.has(pair) == records.allows(pair) }
+
+  claim are_groups_of(result, records)
+  claim every each in result { each.is_fullest() }
+
+  all = groups.split(records.lefts.size, records.rights.size, possible)
+  results = all.map(group => analyze_group(group, max_steps))
+  prove every at, group in all { results[at].group == group }
+  results
+}
+
 fn possible_pairs(verdicts: [(Pair, survey.Verdict)]) -> List<Pair> {
   claim every pair: Pair { result.has(pair) == verdicts.has((pair, :possible)) }
 
@@ -50,6 +102,8 @@ fn possible_pairs(verdicts: [(Pair, survey.Verdict)]) -> List<Pair> {
 }
 
 fn analyze_group(group: Group, max_steps: Int) -> GroupResult {
+  claim result.group == group and result.is_fullest()
+
   most_pairs = group.most_pairs()
   sweep = Sweep.plan(group, order.choose(group), max_steps)
     else return GroupResult { group, most_pairs, counts: none }
@@ -80,15 +134,48 @@ fn whole_tally(results: [GroupResult], most_animals: Int) -> Tally? {
   whole
 }
 
-fn with_pairs(confirmed: Joining, more: [Pair]) -> Joining {
-  claim result.pairs == confirmed.pairs + more
+// The confirmed pairs, and then each group's most pairs.
+fn fullest_way(records: Survey, results: [GroupResult]) -> Joining {
+  proved require are_groups_of(results, records)
+  proved require every each in results { each.is_fullest() }
 
-  var all = copy confirmed
+  claim records.is_way(result.pairs) and records.confirmed.pairs.is_prefix_of(result.pairs)
+  claim result.pairs.size
+    == records.confirmed.pairs.size + results.sum(each => each.most_pairs.size)
+  claim every way: List<Pair> {
+    if records.is_way(way) {
+      records.confirmed.pairs.size <= way.size <= result.pairs.size
+    }
+  }
+
+  var all = copy records.confirmed
+  for at, each in results {
+    invariant records.confirmed.pairs.is_prefix_of(all.pairs)
+    invariant every pair in all.pairs { records.confirmed.pairs.has(pair) or records.allows(pair) }
+    invariant all.pairs.size
+      == records.confirmed.pairs.size + results[..at].sum(own => own.most_pairs.size)
+
+    prove every pair in each.most_pairs { records.allows(pair) } by { prove each.group.has(pair) }
+    all = with_pairs(all, each.most_pairs)
+  }
+
+  prove every way: List<Pair> {
+    if records.is_way(way) { records.confirmed.pairs.size <= way.size <= all.pairs.size }
+  } by {
+    size_of_a_way(way, records, results)
+  }
+
+  all
+}
+
+fn with_pairs(take joined: Joining, more: [Pair]) -> Joining {
+  claim result.pairs == old joined.pairs + more
+
   for pair in more {
-    all.join(pair) catch _ {
+    joined.join(pair) catch _ {
       panic("groups share no flank, and have none that's confirmed")
     }
   }
 
-  all
+  joined
 }

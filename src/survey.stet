@@ -1,5 +1,5 @@
 // Everything that the staff supplied, and what the rules make of each pairing.
-import ./joining { Joining, Pair }
+import ./joining { Joining, Pair, joins_no_flank_twice }
 import ./rules { Assumptions, Distances, Photo, Rule }
 
 pub type Side = left | right
@@ -64,6 +64,17 @@ pub spec fn Survey.allows(self, pair: Pair) -> Bool {
     and (every own in @confirmed.pairs { own.left != pair.left and own.right != pair.right })
     and every rule: Rule { @obey(rule, @lefts[pair.left], @rights[pair.right]) }
 }
+
+// One way of joining the records: all the confirmed pairs, and any possible ones that don't
+// overlap.
+pub spec fn Survey.is_way(self, way: [Pair]) -> Bool {
+  joins_no_flank_twice(way)
+    and (every pair in @confirmed.pairs { way.has(pair) })
+    and every pair in way { @confirmed.pairs.has(pair) or @allows(pair) }
+}
+
+// Each join makes two identities into one animal.
+pub spec fn Survey.animals_in(self, way: [Pair]) -> Int { @lefts.size + @rights.size - way.size }
 
 pub type Verdict =
   | confirmed
