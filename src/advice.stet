@@ -5,7 +5,9 @@
 // photograph is judged by the one that leaves the most.
 import big
 import ./analysis { Analysis, Counts }
-import ./groups { Group }
+import ./groups { Flank, Group, left_of, right_of }
+import ./joining { Pair }
+import ./survey { Survey }
 
 // `partner` is a member of the group, or none if the other flank isn't on record. `ways_left` is
 // for the whole survey.
@@ -14,14 +16,57 @@ pub data Finding { partner: Int?, ways_left: big.Nat }
 // A photograph of the tiger that's this member of this group.
 pub data Target { group: Size, member: Size, findings: List<Finding>, most_ways_left: big.Nat }
 
+// The target has a finding for each possible partner and for none, and is judged by the worst.
+pub spec fn Target.is_weighed(self, found: Analysis) -> Bool {
+  found.groups.get(@group) is some(each)
+    and each.group.partners.get(@member) is some(partners)
+    and has_every_finding(@findings, partners)
+    and (every finding in @findings { finding.ways_left.value() <= @most_ways_left.value() })
+    and any finding in @findings { finding.ways_left == @most_ways_left }
+}
+
+spec fn has_every_finding(findings: [Finding], partners: [Int]) -> Bool {
+  findings.size == partners.size + 1
+    and every at, finding in findings { finding.partner == partners.get(at) }
+}
+
+pub spec fn has_target(all: [Target], group: Int, member: Int) -> Bool {
+  any target in all { target.group == group and target.member == member }
+}
+
 // Every photograph that could tell anything, or none if a group wasn't counted.
 pub fn targets(found: Analysis) -> List<Target>? {
+  claim (result is none)
+    == (found.tally is none or any each in found.groups { each.counts is none })
+  claim if result is some(all) {
+    every target in all { target.is_weighed(found) }
+  }
+
+  claim if result is some(all) {
+    every at, each in found.groups {
+      every member in 0..each.group.members.size { has_target(all, at, member) }
+    }
+  }
+
   total = (try found.tally).total()
   var all = List<Target>()
   for at, each in found.groups {
+    invariant every i in 0..at { found.groups[i].counts is not none }
+    invariant every target in all { target.is_weighed(found) }
+    invariant every i in 0..at {
+      every member in 0..found.groups[i].group.members.size { has_target(all, i, member) }
+    }
+
     counts = try each.counts
     elsewhere = total.div_rem(counts.tally.total()) else panic("a group has at least one way")
     for member in 0..each.group.members.size {
+      invariant every target in all { target.is_weighed(found) }
+      invariant every i in 0..at {
+        every other in 0..found.groups[i].group.members.size { has_target(all, i, other) }
+      }
+
+      invariant every other in 0..member { has_target(all, at, other) }
+
       findings = findings_for(each.group, counts, member, elsewhere.quotient)
       all.push(Target { group: at, member, most_ways_left: most_ways_left(findings), findings })
     }
@@ -30,8 +75,42 @@ pub fn targets(found: Analysis) -> List<Target>? {
   all
 }
 
+// A photograph is useful if two ways disagree about its flank's partner. Then one of them has a
+// pair that the other lacks, and both flanks of that pair are targets.
+pub proof fn every_useful_photograph_is_a_target(
+  records: Survey,
+  found: Analysis,
+  one_way: [Pair],
+  another: [Pair],
+  pair: Pair,
+  flank: Flank,
+) {
+  require analysis.are_groups_of(found.groups, records)
+  require records.is_way(one_way), records.is_way(another), one_way.has(pair), not another.has(pair)
+  require flank == left_of(pair) or flank == right_of(pair)
+
+  claim if targets(found) returns some(all) {
+    any target in all {
+      found.groups[target.group].group.members[target.member] == flank
+    }
+  }
+
+  prove records.allows(pair)
+
+  if found.groups.find_where(each => each.group.has(pair)) is some(at) {
+    prove found.groups[at].group.members.has(flank)
+    if found.groups[at].group.members.find(flank) is some(member) {
+      prove if targets(found) returns some(all) { has_target(all, at, member) }
+    }
+  }
+}
+
 // `elsewhere` is the number of ways to join all the other groups.
 fn findings_for(group: Group, counts: Counts, member: Size, elsewhere: big.Nat) -> List<Finding> {
+  require member < group.members.size
+
+  claim has_every_finding(result, group.partners[member])
+
   var findings = List<Finding>(), alone = counts.tally.total()
   for partner in group.partners[member] {
     ways = counts.ways_by_pair[group.pair(member, partner)]
