@@ -1,5 +1,7 @@
 // These tests run the real main on a simulated machine.
 import server/scenarios { CommandResult, run_command, start_command, write_file }
+import ./drawn
+import ./expected
 
 const photos: [u8] = embed "../example/photos.csv"
 const distances: [u8] = embed "../example/distances.csv"
@@ -27,6 +29,24 @@ test "the example's pairings" with scenarios {
   with_example(() => {
     expect run_command("{example} --pairings")
       == CommandResult { stdout: example_pairings.utf8_lossy() }
+  })
+}
+
+fn with_drawn(survey: drawn.Drawn, scene: fn()) {
+  scenarios.run(main, autostart: false, () => {
+    write_file("photos.csv", survey.photos_csv)
+    write_file("distances.csv", survey.distances_csv)
+    write_file("confirmed.csv", survey.confirmed_csv)
+    scene()
+  })
+}
+
+test "a drawn survey's pairings and warnings are the model's" (seed: u32) with scenarios {
+  survey = drawn.draw(seed)
+  with_drawn(survey, () => {
+    result = run_command("{example} {survey.options()} --pairings")
+    expect result.exit_code == 0 and result.stdout == expected.pairings(survey)
+    expect expected.warnings(survey).has(result.stderr)
   })
 }
 

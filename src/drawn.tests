@@ -1,0 +1,163 @@
+// Random surveys, written out as the staff would write them, with what each should mean.
+//
+// Time goes in ticks of six hours, and tigers grow up in days, so that a search can try every tiger
+// that might be in two photographs. None of this calls the code that it's compared with.
+import random
+import ./joining { Pair }
+import ./rules { AgeClass, Sex }
+import ./survey { Side }
+
+const ticks_per_day = 4
+const dates: List<Text> = ["2028-02-28", "2028-02-29", "2028-03-01"]
+const names: List<Text> = ["Maya", "T1", "Old Ram", "Éla", "t2"]
+pub const cameras: List<Text> = ["Ford", "Salt Lick", "Gate", "Ridge"]
+
+// Each speed in km/h, and the kilometres that it covers in a tick.
+const speeds: List<(Text, Int)> = [("0.5", 3), ("2.5", 15), ("10", 60)]
+
+pub data Shot { line: Int, sex: Sex, age: AgeClass, tick: Int, camera: Int }
+pub data Record { name: Text, shots: List<Shot> }
+
+pub data Drawn {
+  speed: Text,
+  km_per_tick: Int,
+  slack_ticks: Int,
+  subadult_from: Int,
+  adult_from: Int,
+  km: Map<(Int, Int), Int> = Map(),  // in both directions
+  lefts: List<Record> = [],
+  rights: List<Record> = [],
+  confirmed: List<Pair> = [],
+  photos_csv: Text = "camera,Side,identity,notes,sex,AGE,time\n",
+  distances_csv: Text = "km,from,to\n",
+  confirmed_csv: Text = "right,left\n",
+}
+
+pub fn draw(seed: u32) -> Drawn {
+  var rng = random.new(seed)
+  (speed, km_per_tick) = speeds[rng.below(speeds.size)]
+  subadult_from = 1 + rng.below(2)
+  var drawn = Drawn {
+    speed,
+    km_per_tick,
+    slack_ticks: [0, 0, 1, 2, 3][rng.below(5)],
+    subadult_from,
+    adult_from: subadult_from + 1 + rng.below(2),
+  }
+
+  drawn.draw_distances(edit rng)
+  vagueness = 0.6 * rng.float()
+  for _ in 0..rng.below(24) { drawn.draw_photograph(vagueness, edit rng) }
+  for _ in 0..rng.below(3) { drawn.draw_confirmed(edit rng) }
+  drawn
+}
+
+fn Drawn.draw_distances(edit self, edit rng: random.Rng) {
+  for a in 0..cameras.size {
+    for b in 0..a {
+      if rng.chance(0.2) { continue }
+      km = rng.below(5) * @km_per_tick
+      @km[(a, b)] = km
+      @km[(b, a)] = km
+      for _ in 0..1 + rng.below(2) {
+        (from, to) = if rng.chance(0.5) { (a, b) } else { (b, a) }
+        cell = "{km}" + ["", ".0", ".0009"][rng.below(3)]
+        @distances_csv += "{cell},{respell(cameras[from], edit rng)},{cameras[to]}\n"
+      }
+    }
+  }
+}
+
+// Adds a row for a new identity or a known one, unless it would contradict that one's other rows.
+fn Drawn.draw_photograph(edit self, vagueness: F64, edit rng: random.Rng) {
+  if rng.chance(0.1) { @photos_csv += ["\n", ",,,,,,\n"][rng.below(2)] }
+  shot = Shot {
+    line: @photos_csv.count("\n") + 1,
+    sex: if rng.chance(vagueness) { :unknown } else { [Sex.female, :male][rng.below(2)] },
+    age: if rng.chance(vagueness) { :unknown } else { AgeClass.all[rng.below(3)] },
+    tick: rng.below(dates.size * ticks_per_day),
+    camera: rng.below(cameras.size),
+  }
+
+  (side, name) = (Side.all[rng.below(2)], names[rng.below(names.size)])
+  earlier = @records(side).filter(record => record.name == name).flat_map(record => record.shots)
+  if not earlier.all(other => @could_be_one(shot, other)) { return }
+
+  is_camera_known =
+    (@lefts + @rights).any(record => record.shots.any(other => other.camera == shot.camera))
+  camera = cameras[shot.camera]
+  cells: List<Text> = [
+    if is_camera_known { respell(camera, edit rng) } else { camera },
+    respell(if rng.chance(0.5) { side.name } else { side.name[..1] }, edit rng),
+    if earlier.is_empty() { name } else { respell(name, edit rng) },
+    ["", "wet", "\"limping,\nand wet\""][rng.below(3)],
+    if shot.sex == :unknown and rng.chance(0.5) { "" } else { respell(shot.sex.name, edit rng) },
+    if shot.age == :unknown and rng.chance(0.5) { "" } else { respell(shot.age.name, edit rng) },
+    if rng.chance(0.5) { shot.time() } else { shot.time()[..16].replace(" ", "T") },
+  ]
+  @photos_csv += cells.join(",") + ["\n", "\r\n"][rng.below(2)]
+
+  edit records = if side == :left { @lefts } else { @rights }
+  if earlier.is_empty() { records.push(Record { name, shots: [] }) }
+  for edit record in records {
+    if record.name == name { record.shots.push(shot) }
+  }
+}
+
+// The pair may break the rules, since a confirmed pair outranks them.
+fn Drawn.draw_confirmed(edit self, edit rng: random.Rng) {
+  if @lefts.is_empty() or @rights.is_empty() { return }
+  pair = Pair { left: rng.below(@lefts.size), right: rng.below(@rights.size) }
+  if @confirmed.any(own => (own.left == pair.left) != (own.right == pair.right)) { return }
+  @confirmed.push_unique(pair)
+  right = respell(@rights[pair.right].name, edit rng)
+  @confirmed_csv += "{right},{respell(@lefts[pair.left].name, edit rng)}\n"
+}
+
+fn respell(word: Str, edit rng: random.Rng) -> Text {
+  [copy word, word.upper_ascii(), " {word.lower_ascii()} "][rng.below(3)]
+}
+
+pub fn Drawn.records(self, side: Side) -> [Record] {
+  if side == :left { @lefts } else { @rights }
+}
+
+pub fn Drawn.options(self) -> Text {
+  "--speed {@speed} --clock-slack {@slack_ticks * 6}h "
+    + "--subadult-from {@subadult_from} --adult-from {@adult_from}"
+}
+
+pub fn Shot.time(self) -> Text {
+  "{dates[@tick / ticks_per_day]} {(@tick % ticks_per_day * 6).zero_pad(2)}:07:00"
+}
+
+pub fn sexes_fit(a: Shot, b: Shot) -> Bool {
+  [Sex.female, :male].any(sex => [a, b].all(shot => shot.sex == sex or shot.sex == :unknown))
+}
+
+// Every number of ticks by which `a` could really have come after `b`.
+pub fn Drawn.gaps(self, a: Shot, b: Shot) -> List<Int> {
+  List.filled_by(2 * @slack_ticks + 1, error => a.tick - b.tick - @slack_ticks + error)
+}
+
+pub fn Drawn.ages_fit(self, a: Shot, b: Shot, gap: Int) -> Bool {
+  for age in 0..=@adult_from * ticks_per_day + gap.abs() {
+    if @is_age_of(b, age) and @is_age_of(a, age + gap) { return true }
+  }
+
+  false
+}
+
+fn Drawn.is_age_of(self, shot: Shot, ticks: Int) -> Bool {
+  days = ticks / ticks_per_day
+  class = AgeClass.all[Int(days >= @subadult_from) + Int(days >= @adult_from)]
+  ticks >= 0 and (shot.age == class or shot.age == :unknown)
+}
+
+pub fn Drawn.journey_fits(self, a: Shot, b: Shot, gap: Int) -> Bool {
+  (@km.get((a.camera, b.camera)) else 0) <= gap.abs() * @km_per_tick
+}
+
+pub fn Drawn.could_be_one(self, a: Shot, b: Shot) -> Bool {
+  sexes_fit(a, b) and @gaps(a, b).any(gap => @ages_fit(a, b, gap) and @journey_fits(a, b, gap))
+}
