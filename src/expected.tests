@@ -2,6 +2,7 @@
 import ./drawn { Drawn, Shot, cameras }
 import ./joining { Pair }
 import ./model
+import ./survey { Side }
 
 // Why a pairing is excluded. `kind` is how the report counts it.
 data Reason { kind: Text, words: Text }
@@ -121,6 +122,167 @@ pub fn warnings(survey: Drawn) -> List<Text> {
   routes.map(route => {
     "{despite}flanks: warning: {count} no distance, so travel wasn't checked there, such as {route}\n"
   })
+}
+
+// The report's words, without its layout.
+pub fn words(text: Str) -> Text { text.words().list().join(" ") }
+
+// `shown` is the real report. It may give any way with the fewest animals as its example.
+pub fn report(survey: Drawn, shown: Str, uncounted: [Int] = []) -> Text {
+  ways = model.every_way(possible(survey))
+  most = survey.lefts.size + survey.rights.size - survey.confirmed.size
+  groups = groups_of(survey)
+  var out = "Animals seen: {span(ways, most)} {example(survey, ways, most, words(shown))} "
+  if uncounted.is_empty() {
+    out += "Count of ways: {ways.size.with_commas()} {tally(ways, most)} {caution} "
+    out += "Best two-sided photograph: {advice(survey, ways, most)} "
+  } else {
+    out += "Count of ways: not known A group below was too tangled to count. "
+    out += "The bounds are still exact. "
+    out += "Best two-sided photograph: not known until every group is counted "
+  }
+
+  out += evidence(survey)
+  for at, group in groups {
+    out += " Group {at + 1}: {group_section(survey, group, uncounted.has(at))}"
+  }
+
+  words("{out} {settled(survey)}")
+}
+
+const caution = "These are counts of the ways that the records can be joined. The ways aren't "
+  + "equally likely, so this is not a probability or a population estimate."
+
+data Flank { side: Side, number: Int }
+
+fn Flank.is_in(self, pair: Pair) -> Bool {
+  @number == if @side == :left { pair.left } else { pair.right }
+}
+
+fn Flank.name(self, survey: Drawn) -> Text { survey.records(@side)[@number].name }
+
+fn Flank.label(self, survey: Drawn) -> Text { "{@side} {@name(survey)}" }
+
+fn flanks(survey: Drawn) -> List<Flank> {
+  Side.all.flat_map(side => List.filled_by(survey.records(side).size, number => Flank {
+    side,
+    number,
+  }))
+}
+
+fn members(survey: Drawn, pairs: [Pair]) -> List<Flank> {
+  flanks(survey).filter(flank => pairs.any(pair => flank.is_in(pair)))
+}
+
+fn joins(survey: Drawn, pairs: [Pair]) -> List<Text> {
+  pairs.map(pair => "{survey.lefts[pair.left].name}+{survey.rights[pair.right].name}")
+}
+
+// `unjoined` is the number of animals in a way with no pairs.
+fn span(ways: [List<Pair>], unjoined: Int) -> Text {
+  animals = Set.of(ways.map(way => unjoined - way.size)).keys().sorted()
+  if animals.size == 1 {
+    "exactly {animals[0]}"
+  } else {
+    "{animals[0]} to {animals[animals.size - 1]}"
+  }
+}
+
+fn tally(ways: [List<Pair>], unjoined: Int) -> Text {
+  var out = "animals count of ways"
+  for size, count in reverse model.by_joins(ways) { out += " {unjoined - size} {count}" }
+  out
+}
+
+fn example(survey: Drawn, ways: [List<Pair>], most: Int, shown: Str) -> Text {
+  size = model.by_joins(ways).size - 1
+  if size == 0 { return "" }
+  listed = (shown.cut_text("joined too: ").1 else "").cut('.').0
+  expect ways.any(way => {
+    way.size == size
+      and "{joins(survey, way).sorted()}" == "{listed.split_text(", ").list().sorted()}"
+  })
+
+  "{most} if nothing is joined beyond the confirmed pairs, and {most - size} if, for example, "
+    + "these are joined too: {listed}."
+}
+
+// The ways that are left by each thing that a photograph of this flank could show.
+fn findings(survey: Drawn, ways: [List<Pair>], flank: Flank) -> List<(Text, List<List<Pair>>)> {
+  var all = possible(survey).filter(pair => flank.is_in(pair)).map(pair => {
+    other = members(survey, [pair]).filter(each => each != flank)[0]
+    (other.label(survey), ways.filter(way => way.has(pair)))
+  })
+
+  all.push(("not on record", ways.filter(way => not way.any(pair => flank.is_in(pair)))))
+  all
+}
+
+fn advice(survey: Drawn, ways: [List<Pair>], most: Int) -> Text {
+  ranked = groups_of(survey)
+    .flat_map(group => members(survey, group))
+    .map(flank => (flank, findings(survey, ways, flank).map(each => each.1.size).max() else 0))
+    .sorted_by(each => each.1)
+  (best, worst) = ranked.first() else return "none is needed"
+
+  seen_at = Set.of(survey.records(best.side)[best.number].shots.map(shot => cameras[shot.camera]))
+  var out = "the tiger known as {best.label(survey)} Seen at {seen_at.keys().join(", ")}. "
+    + "Whatever its other flank is, the count of ways falls to {worst} or fewer."
+  out += match ranked.count(each => each.1 == worst) - 1 {
+    0 => ""
+    1 => " 1 other photograph is just as good."
+    ties => " {ties} others are just as good."
+  }
+
+  out += " if its other flank is animals ways left"
+  for (other, left) in findings(survey, ways, best) {
+    out += " {other} {span(left, most)} {left.size}"
+  }
+
+  out += " next best most ways left"
+  for (flank, left) in ranked.first_items(5)[1..] { out += " {flank.label(survey)} {left}" }
+  out
+}
+
+fn evidence(survey: Drawn) -> Text {
+  reasons = every_pair(survey).filter_map(pair => reason(survey, pair))
+  kinds = ["sex", "age", "travel", "a confirmed pair"].map(
+    kind => "{reasons.count(why => why.kind == kind)} by {kind}"
+  )
+  "Pairings of {survey.lefts.size} left and {survey.rights.size} right identities "
+    + "{survey.confirmed.size} confirmed, {possible(survey).size} possible, {reasons.size} excluded. "
+    + "Excluded: {kinds.join(", ")}. Run with --pairings for the reason behind each exclusion. "
+    + "Assumed: travel at up to {survey.speed} km/h, clocks within {hours(survey.slack_ticks)}, "
+    + "subadult from {survey.subadult_from} days, adult from {survey.adult_from} days."
+}
+
+fn group_section(survey: Drawn, group: [Pair], is_uncounted: Bool) -> Text {
+  (ways, all) = (model.every_way(group), members(survey, group))
+  sides = Side.all
+    .map(side => {
+      "{side}: {all.filter(flank => flank.side == side).map(flank => flank.name(survey)).join(", ")}"
+    })
+    .join(" ")
+
+  if is_uncounted {
+    return "{span(ways, all.size)} animals, not counted {sides} "
+      + "Confirm more pairs, fill in sexes and distances, or raise --effort."
+  }
+
+  "{span(ways, all.size)} animals, {ways.size.with_commas()} ways {sides} {tally(ways, all.size)}"
+}
+
+fn settled(survey: Drawn) -> Text {
+  placed = members(survey, possible(survey) + survey.confirmed)
+  alone = flanks(survey).filter(flank => not placed.has(flank)).map(flank => flank.label(survey))
+  count = survey.confirmed.size + alone.size
+  var out = "In no group: {count} {if count == 1 { "animal" } else { "animals" }}"
+  if survey.confirmed.size > 0 {
+    out += " confirmed: {joins(survey, survey.confirmed).join(", ")}"
+  }
+
+  if alone.size > 0 { out += " no possible partner: {alone.join(", ")}" }
+  out
 }
 
 test "the drawn surveys reach every kind of verdict" {

@@ -50,6 +50,15 @@ test "a drawn survey's pairings and warnings are the model's" (seed: u32) with s
   })
 }
 
+test "a drawn survey's report is the model's" (seed: u32) with scenarios {
+  survey = drawn.draw(seed)
+  with_drawn(survey, () => {
+    result = run_command("{example} {survey.options()}")
+    expect result.exit_code == 0
+    expect expected.words(result.stdout) == expected.report(survey, result.stdout)
+  })
+}
+
 test "each assumption reaches the rules" with scenarios {
   with_example(() => {
     (options, row) = each(
