@@ -139,6 +139,7 @@ pub fn report(survey: Drawn, shown: Str, uncounted: [Int] = []) -> Text {
   } else {
     out += "Count of ways: not known A group below was too tangled to count. "
     out += "The bounds are still exact. "
+    if uncounted.size < groups.size { out += "{caution} " }
     out += "Best two-sided photograph: not known until every group is counted "
   }
 

@@ -43,10 +43,14 @@ fn bounds(survey: Survey, found: Analysis) -> Text {
 }
 
 fn whole_tally(found: Analysis) -> Text {
-  tally = found.tally else return "Count of ways: not known\n"
-    + paragraph("A group below was too tangled to count. The bounds are still exact.")
+  if found.tally is some(tally) {
+    return "Count of ways: {number(tally.total())}\n" + tally_table(tally) + paragraph(caution)
+  }
 
-  "Count of ways: {number(tally.total())}\n" + tally_table(tally) + paragraph(caution)
+  has_counts = found.groups.any(each => each.counts is not none)
+  "Count of ways: not known\n"
+    + paragraph("A group below was too tangled to count. The bounds are still exact.")
+    + if has_counts { paragraph(caution) } else { "" }
 }
 
 fn tally_table(tally: Tally) -> Text {

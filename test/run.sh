@@ -72,3 +72,17 @@ awk 'BEGIN {
 expect_exit 3 tangle.csv --distances distances.csv
 expect_line '^Animals seen: 100 to 200$'
 expect_line '^Count of ways: not known$'
+
+# A pair of cubs from long before makes a second group, which is counted though the first isn't.
+printf 'Early,left,,cub,2000-01-01 00:00,C\nEarly,right,,cub,2000-01-01 00:00,C\n' > cubs.csv
+sed 's/,,,/,,subadult,/' tangle.csv | cat - cubs.csv > mixed.csv
+expect_exit 3 mixed.csv --distances distances.csv --effort 1
+expect_line '^Animals seen: 101 to 202$'
+expect_line '^Count of ways: not known$'
+expect_line '^Best two-sided photograph: not known'
+expect_line '^Group 1: 100 to 200 animals, not counted$'
+expect_line '^Group 2: 1 to 2 animals, 2 ways$'
+expect_line 'not a probability or a population estimate'
+expect_exit 3 mixed.csv --distances distances.csv --effort 1 --pairings
+expect_line '^L0,R0,possible,,,,$'
+expect_line '^Early,Early,possible,2,1,2,$'
