@@ -174,16 +174,29 @@ fn parse_name(cell: Str) -> Text? {
 
 fn for_each_row(sheet: Sheet, text: Str, handle: fn(Row) fails BadInput) {
   {
-    var reader = csv.named_reader(text, ',')
-    reader.rename_columns(name => unicode.name_key(name))
+    // A named reader would refuse other columns that share a name, and short rows of commas.
+    var reader = csv.reader(text, ',')
+    names = if reader.next() { reader.row.map(name => unicode.name_key(name)) } else { [] }
     positions = sheet.columns.map(column => {
-      reader.names.find(column)
-        else fail BadInput { sheet, line: 1, message: "there's no column called \"{column}\"" }
+      if names.count(name => name == column) > 1 {
+        fail BadInput { sheet, line: reader.line, message: "two columns have the same name" }
+      }
+
+      names.find(column) else fail BadInput {
+        sheet,
+        line: reader.line,
+        message: "there's no column called \"{column}\"",
+      }
     })
 
     while reader.next() {
       // Spreadsheets often save rows that have nothing but commas.
       if reader.row.all(cell => cell.is_blank()) { continue }
+      if reader.row.size != names.size {
+        message = "a row has a different number of cells than the header"
+        fail BadInput { sheet, line: reader.line, message }
+      }
+
       cells: List<Text> = positions.map(at => copy unicode.trim(reader.row[at]))
       handle(Row { sheet, line: reader.line, cells })
     }

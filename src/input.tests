@@ -29,6 +29,23 @@ test "a sheet is read as a spreadsheet saves it" {
     == [(2, :female, :subadult), (4, :unknown, :unknown)]
 }
 
+test "other columns may share a name, and a row of commas may have any length" {
+  row = "L1,left,f,adult,2026-01-01 10:00,A"
+  text = "identity,side,sex,age,time,camera,notes,Notes\n,,\n{row},a,b\n,,,,,,,,,,\n"
+  expect read_survey(text, none, none, usual).lefts[0].photos.map(photo => photo.line) == [3]
+}
+
+test "a column that's needed can't be given twice, and a row has a cell for each column" {
+  expect read_survey("identity,side,sex,age,time,camera,SEX\n", none, none, usual) fails BadInput {
+    sheet: :photos,
+    line: 1,
+    message: "two columns have the same name",
+  }
+
+  expect refusal(each("L1,left,f,adult,2026-01-01 10:00", "L1,left,f,adult,2026-01-01 10:00,A,B"))
+    == "photos 2: a row has a different number of cells than the header"
+}
+
 test "a cell that can't be read is named, with its line" {
   expect refusal("L1,both,f,adult,2026-01-01 10:00,A")
     == `photos 2: "side" should be left or right, but it's "both"`
@@ -65,6 +82,7 @@ test "a confirmed pair may be repeated, but a flank can't have two partners" {
   expect refusal(four, confirmed: "L1,R1\n" + each("L1,R2", "L2,R1"))
     == "confirmed 3: left L1 and right R1 are already confirmed, and a flank has one partner"
   expect refusal(four, confirmed: "R1,L1") == "confirmed 2: there's no photograph of left R1"
+  expect refusal(four, confirmed: "L1,L2") == "confirmed 2: there's no photograph of right L2"
 }
 
 test "an identity that contradicts itself is refused" {
@@ -80,6 +98,11 @@ test "an identity that contradicts itself is refused" {
     == start
       + "impossible travel: 12.5 km in 20m0s from B at 2026-01-01 09:40:00 (line 3) "
       + "to A at 2026-01-01 10:00:00 (line 2)"
+}
+
+test "a right identity that contradicts itself is refused too" {
+  expect refusal(four + "\nr1,right,m,adult,2026-01-05 10:00,B")
+    == "photos 6: right R1 can't be one tiger: different sex: female (line 4) but male (line 6)"
 }
 
 test "damaged input is read or refused, and never panics" (position: u16, byte: u8) {

@@ -144,6 +144,16 @@ test "a mistake in the records names its file and line" with scenarios {
   })
 }
 
+test "a mistake in the photographs or the distances names that file" with scenarios {
+  with_example(() => {
+    file = each("photos.csv", "distances.csv")
+    write_file(file, "left,right\n")
+    result = run_command(example)
+    expect result.exit_code == 1 and result.stdout.is_empty()
+    expect result.stderr.starts_with("flanks: {file}, line 1: there's no column called ")
+  })
+}
+
 test "a missing file is never taken for an empty one" with scenarios {
   with_example(() => {
     expect run_command(each("x", "photos.csv --distances x", "photos.csv --confirmed x"))
