@@ -122,7 +122,7 @@ pub fn Sweep.ways_by_joins(self) -> List<big.Nat> {
   // their state before visit `at`.
   var fewer = @visits.map(visit => Counters.zeros(visit.stays.size, @width))
   loop {
-    var paths = if ways.is_empty() { Counters.ones(1, @width) } else { Counters.zeros(1, @width) }
+    var paths = if ways.is_empty() { Counters.one(@width) } else { Counters.zeros(1, @width) }
     for at, visit in @visits {
       var next = Counters.zeros(visit.states_after, @width)
       for from, to in visit.stays { next.add(to, paths, from) }
@@ -146,7 +146,7 @@ pub fn Sweep.ways_by_pair(self) -> Map<(Int, Int), big.Nat> {
 
 // For each visit, the number of paths that lead to each state before it.
 fn Sweep.paths_before_visits(self) -> List<Counters> {
-  var before = List<Counters>(), paths = Counters.ones(1, @width)
+  var before = List<Counters>(), paths = Counters.one(@width)
   for visit in @visits {
     next = visit.advance(paths, @width, reserved_kind: none)
     before.push(replace(edit paths, next))
@@ -157,7 +157,7 @@ fn Sweep.paths_before_visits(self) -> List<Counters> {
 
 // For each visit, the number of paths from each state after it to the end.
 fn Sweep.paths_after_visits(self) -> List<Counters> {
-  var after = List<Counters>(), paths = Counters.ones(1, @width)
+  var after = List<Counters>(), paths = Counters.one(@width)
   for visit in reverse @visits {
     var earlier = Counters.zeros(visit.stays.size, @width)
     for from, to in visit.stays { earlier.add(from, paths, to) }
