@@ -5,10 +5,13 @@
 // *kind* if they have the same partners among those still to come. The rest of the sweep can't tell
 // them apart, so a *state* only says how many of each kind are free, and all the paths that reach a
 // state are counted together. The order of the visits changes the work, but never the answer.
+part proofs/moves
+
 import big
 import parallel
 import ./counters { Counters }
 import ./groups { Group }
+import ./numbering { Numbering }
 
 // In state `from`, the visitor joins one of `choices` free members of this kind, which leads to
 // `to`.
@@ -67,16 +70,42 @@ fn upper_bound(group: Group) -> big.Nat {
 
 // A kind is the list of its partners that are still to come, so kinds merge as those are visited.
 fn regroup(edit kinds: List<List<Int>>, visitor: Int, to_come: [Int]) -> Regrouping {
-  var merged = Map<List<Int>, Int>()
-  next_kind = kinds.map(kind => kind_number(edit merged, kind.filter(other => other != visitor)))
+  claim result.next_kind.size == (old kinds).size and result.kind_count == kinds.size
+  claim every other: Int {
+    has_partner(kinds, result.visitor_kind, other) == to_come.has(other)
+  }
+
+  claim every at, kind in old kinds {
+    every other: Int {
+      other == visitor or has_partner(kinds, result.next_kind[at], other) == kind.has(other)
+    }
+  }
+
+  var merged = Numbering<Int>(), next_kind = List<Int?>()
+  for at, kind in kinds {
+    invariant next_kind.size == at
+    invariant every i in 0..at {
+      is_kind_of(merged.lists(), next_kind[i], kinds[i].filter(other => other != visitor))
+    }
+
+    next_kind.push(kind_number(edit merged, kind.filter(other => other != visitor)))
+  }
+
   visitor_kind = kind_number(edit merged, to_come.sorted())
-  kinds = merged.keys()
+  prove every i, kind in kinds {
+    is_kind_of(merged.lists(), next_kind[i], kind.filter(other => other != visitor))
+  }
+
+  kinds = merged.in_order()
   Regrouping { next_kind, visitor_kind, kind_count: kinds.size }
 }
 
-fn kind_number(edit numbers: Map<List<Int>, Int>, partners: [Int]) -> Int? {
+fn kind_number(edit numbers: Numbering<Int>, partners: [Int]) -> Int? {
+  claim (old numbers).lists().is_prefix_of(numbers.lists())
+  claim is_kind_of(numbers.lists(), result, partners)
+
   if partners.is_empty() { return none }
-  numbers.get_or_insert(partners, numbers.size)
+  Int(numbers.number(partners))
 }
 
 fn Visit.move_count(self) -> Int { @stays.size + @joins.size }
@@ -89,29 +118,59 @@ fn Visit.add_moves(
   joinable: [Bool],
   max_moves: Int,
 ) -> List<List<u32>>? {
-  var reached = Map<List<u32>, u32>(), next = List.filled(@kinds.kind_count, u32(0))
-  for from, state in states {
-    next.fill(0)
-    for kind, free in state {
-      if @kinds.next_kind[kind] is some(merged) { next[merged] += free }
-    }
+  proved require @stays.is_empty() and @joins.is_empty()
 
+  claim @member == old @member and @kinds == old @kinds
+  claim if result is some(after) { @has_every_move(states, joinable, after) }
+
+  var reached = Numbering<u32>(), next = List.filled(@kinds.kind_count, u32(0))
+  for from, state in states {
+    invariant @member == old @member and @kinds == old @kinds and next.size == @kinds.kind_count
+    invariant @stays.size == from
+    invariant @kinds.are_stays(@stays, states, reached.lists())
+    invariant @kinds.are_joins(@joins, states, joinable, reached.lists())
+    invariant has_each_join_once(@joins, states, joinable, from, 0)
+
+    @kinds.merge(state, edit next)
     for kind, choices in state {
+      invariant @member == old @member and @kinds == old @kinds
+      invariant @kinds.leads_to(state, next, none, none)
+      invariant @stays.size == from
+      invariant @kinds.are_stays(@stays, states, reached.lists())
+      invariant @kinds.are_joins(@joins, states, joinable, reached.lists())
+      invariant has_each_join_once(@joins, states, joinable, from, kind)
+
       if choices == 0 or not joinable[kind] { continue }
       merged = @kinds.next_kind[kind]
       if merged is some(at) { next[at] -= 1 }
-      to = reached.get_or_insert(next, u32(reached.size))
-      @joins.push(Join { from: u32(from), to, kind: u32(kind), choices })
+      prove @kinds.leads_to(state, next, none, merged)
+      @joins.push(Join { from: u32(from), to: reached.number(next), kind: u32(kind), choices })
       if merged is some(at) { next[at] += 1 }
     }
 
     if @kinds.visitor_kind is some(at) { next[at] += 1 }
-    @stays.push(reached.get_or_insert(next, u32(reached.size)))
+    prove @kinds.leads_to(state, next, @kinds.visitor_kind, none)
+    @stays.push(reached.number(next))
     if @move_count() > max_moves { return none }
   }
 
-  @states_after = reached.size
-  reached.keys()
+  after = reached.in_order()
+  @states_after = after.size
+  after
+}
+
+// Sets `next` to the same free members as `state`, by their kinds after the visit.
+inline fn Regrouping.merge(self, state: [u32], edit next: [u32]) {
+  proved require next.size == @kind_count
+
+  claim @leads_to(state, next, none, none)
+
+  next.fill(0)
+  for kind, free in state {
+    invariant every merged, count in next { count == @merged_count(state, merged, kind) }
+
+    if @next_kind[kind] is some(merged) { next[merged] += free }
+  }
 }
 
 // Item k is the number of ways with exactly k joins. The last item is never 0.
