@@ -77,7 +77,7 @@ pub fn Counters.add_product(edit self, to: Size, a: Counters, i: Size, b: Counte
 }
 
 pub fn Counters.value(self, at: Size) -> big.Nat {
-  claim result.value() == @get(at)
+  claim at < @count and result.value() == @get(at)
 
   digits = @number(at)
   var bytes = List<u8>()

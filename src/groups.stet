@@ -1,5 +1,6 @@
 // Splits the possible pairings into groups that can't affect each other.
 import graph
+import ./counting
 import ./joining { Pair, joins_no_flank_twice }
 import ./matching
 import ./survey { Side }
@@ -30,6 +31,15 @@ pub type Group { pub readonly members: List<Flank>, pub readonly partners: List<
       0 <= b < @members.size and @members[a].side != @members[b].side and @partners[b].has(a)
     }
   }
+
+// These are the group's pairings, each once and in any order.
+pub spec fn Group.is_listed_by(self, pairs: [Pair]) -> Bool {
+  counting.has_no_repeats(pairs) and every pair: Pair { pairs.has(pair) == @has(pair) }
+}
+
+pub spec fn Group.are_partners(self, a: Int, b: Int) -> Bool {
+  0 <= a < @partners.size and @partners[a].has(b)
+}
 
 // True if this is one of the group's pairings.
 pub spec fn Group.has(self, pair: Pair) -> Bool {

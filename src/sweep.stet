@@ -5,12 +5,14 @@
 // *kind* if they have the same partners among those still to come. The rest of the sweep can't tell
 // them apart, so a *state* only says how many of each kind are free, and all the paths that reach a
 // state are counted together. The order of the visits changes the work, but never the answer.
-part proofs/moves
+part proofs/moves, proofs/paths, proofs/choices
 
 import big
 import parallel
 import ./counters { Counters }
-import ./groups { Group }
+import ./counting { count_ways }
+import ./groups { Group, left_of, right_of }
+import ./joining { Pair }
 import ./numbering { Numbering }
 
 // In state `from`, the visitor joins one of `choices` free members of this kind, which leads to
@@ -35,22 +37,78 @@ pub type Sweep { visits: List<Visit>, width: Size }
 // members from filling the memory.
 const steps_to_plan_a_move = 600
 
+// The number of paths through the whole sweep that make this many joins.
+pub spec fn Sweep.paths_with(self, joins: Int) -> Int { count_paths(@visits, 0, 0, joins) }
+
 // Returns none if counting would take more than about `max_steps` steps.
 pub fn Sweep.plan(group: Group, order: [Int], max_steps: Int) -> Sweep? {
+  require order.size == group.members.size
+
+  // There's one path for each way, whatever the order.
+  claim every pairs: List<Pair> {
+    every joins: Int {
+      if result is some(sweep) and group.is_listed_by(pairs) {
+        sweep.paths_with(joins) == count_ways(pairs, joins)
+      }
+    }
+  }
+
   width = counters.width_for(upper_bound(group))
 
   // Counting goes over each move about once for each member.
   var moves_left = max_steps / (steps_to_plan_a_move + order.size * width)
   var visits = List<Visit>(), is_visited = List.filled(order.size, false)
   var kinds = List<List<Int>>(), states: List<List<u32>> = [[]]
-  for member in order {
+  spec var layers: List<Layer> = [Layer { kind_of: order.map(_ => none), states: [[]] }]
+  spec var joinables = List<List<Bool>>()
+  for at, member in order {
+    invariant visits.size == at and is_visited.size == order.size
+    invariant order[..at].all_distinct(each => each)
+      and every each in order[..at] { 0 <= each < order.size }
+    invariant every each in 0..order.size { is_visited[each] == order[..at].has(each) }
+    invariant are_linked(visits, group, order, layers, joinables)
+    invariant layers[0].states == [[]]
+    invariant layers[at].states == states and layers[at].kind_of.size == order.size
+    invariant every state in states { state.size == kinds.size }
+    invariant layers[at].has_partners_to_come(group, kinds, is_visited)
+
+    if is_visited[member] { panic("an order visits each member once") }
     is_visited[member] = true
     joinable = List.filled_by(kinds.size, kind => kinds[kind].has(member))
     to_come = group.partners[member].filter(other => not is_visited[other])
     var visit = Visit { member, kinds: regroup(edit kinds, member, to_come) }
     states = try visit.add_moves(states, joinable, moves_left)
     moves_left -= visit.move_count()
+
+    spec after = Layer {
+      kind_of: layers[at].kind_of
+        .map(kind => visit.kinds.after(kind))
+        .with_item_at(member, visit.kinds.visitor_kind),
+      states,
+    }
+
+    prove after.kind(member) == visit.kinds.visitor_kind
+    prove every each in 0..order.size {
+      each == member or after.kind(each) == visit.kinds.after(layers[at].kind(each))
+    }
+
+    prove visit.links(group, order[..at], layers[at], joinable, after)
+    prove after.has_partners_to_come(group, kinds, is_visited)
+    prove order[..at + 1] == order[..at] + [member]
+    spec layers = layers + [after]
+    spec joinables = joinables + [joinable]
     visits.push(visit)
+  }
+
+  prove order[..order.size] == order
+  prove every pairs: List<Pair> {
+    every joins: Int {
+      if group.is_listed_by(pairs) { count_paths(visits, 0, 0, joins) == count_ways(pairs, joins) }
+    }
+  } by {
+    paths_are_choices(visits, group, order, layers, joinables, 0, 0, [], joins)
+    prove order[0..] == order
+    all_choices_are_all_ways(group, pairs, order, joins)
   }
 
   Sweep { visits, width }
@@ -122,11 +180,15 @@ fn Visit.add_moves(
 
   claim @member == old @member and @kinds == old @kinds
   claim if result is some(after) { @has_every_move(states, joinable, after) }
+  claim if result is some(after) {
+    every state in after { state.size == @kinds.kind_count }
+  }
 
   var reached = Numbering<u32>(), next = List.filled(@kinds.kind_count, u32(0))
   for from, state in states {
     invariant @member == old @member and @kinds == old @kinds and next.size == @kinds.kind_count
     invariant @stays.size == from
+    invariant every seen in reached.lists() { seen.size == @kinds.kind_count }
     invariant @kinds.are_stays(@stays, states, reached.lists())
     invariant @kinds.are_joins(@joins, states, joinable, reached.lists())
     invariant has_each_join_once(@joins, states, joinable, from, 0)
@@ -136,6 +198,7 @@ fn Visit.add_moves(
       invariant @member == old @member and @kinds == old @kinds
       invariant @kinds.leads_to(state, next, none, none)
       invariant @stays.size == from
+      invariant every seen in reached.lists() { seen.size == @kinds.kind_count }
       invariant @kinds.are_stays(@stays, states, reached.lists())
       invariant @kinds.are_joins(@joins, states, joinable, reached.lists())
       invariant has_each_join_once(@joins, states, joinable, from, kind)
@@ -175,25 +238,70 @@ inline fn Regrouping.merge(self, state: [u32], edit next: [u32]) {
 
 // Item k is the number of ways with exactly k joins. The last item is never 0.
 pub fn Sweep.ways_by_joins(self) -> List<big.Nat> {
+  claim every joins, count in result { count.value() == @paths_with(joins) and count.value() > 0 }
+  claim @paths_with(result.size) == 0
+
   var ways = List<big.Nat>()
 
-  // Round k follows the paths that have made k joins. `fewer[at]` has the last round's paths, by
-  // their state before visit `at`.
-  var fewer = @visits.map(visit => Counters.zeros(visit.stays.size, @width))
+  // Round k follows the paths that have k joins still to make, back from the end. `fewer[at]` has
+  // the last round's paths, by their state after visit `at`.
+  var fewer = @visits.map(visit => Counters.zeros(visit.states_after, @width))
   loop {
-    var paths = if ways.is_empty() { Counters.one(@width) } else { Counters.zeros(1, @width) }
-    for at, visit in @visits {
-      var next = Counters.zeros(visit.states_after, @width)
-      for from, to in visit.stays { next.add(to, paths, from) }
-      for join in visit.joins { next.add(join.to, fewer[at], join.from, join.choices) }
-      fewer[at] = replace(edit paths, next)
+    invariant every joins, count in ways {
+      count.value() == @paths_with(joins) and count.value() > 0
     }
 
+    invariant fewer.size == @visits.size
+    invariant every at, counts in fewer { are_paths(counts, @visits, at + 1, ways.size - 1) }
+
     // No kinds are left at the end, so there's just one state.
+    var paths = if ways.is_empty() { Counters.one(@width) } else { Counters.zeros(1, @width) }
+    for at, visit in reverse @visits {
+      invariant fewer.size == @visits.size and are_paths(paths, @visits, at, ways.size)
+      invariant every i, counts in fewer {
+        are_paths(counts, @visits, i + 1, if i < at { ways.size - 1 } else { ways.size })
+      }
+
+      earlier = visit.retreat(paths, fewer[at], @width)
+      proof retreating_counts_paths(@visits, at, ways.size, paths, fewer[at], earlier)
+      fewer[at] = replace(edit paths, earlier)
+    }
+
     count = paths.value(0)
     if count.is_zero() { return ways }
     ways.push(count)
   }
+}
+
+// Carries counts of paths back over this visit. Those that join nothing here go on as `stayed`
+// counts, and the others as `joined` does.
+fn Visit.retreat(self, stayed: Counters, joined: Counters, width: Size) -> Counters {
+  claim @is_retreat(stayed, joined, result)
+
+  var earlier = Counters.zeros(@stays.size, width)
+  for from, to in @stays {
+    invariant earlier.count == @stays.size
+    invariant every i in 0..from { @stays[i] < stayed.count }
+    invariant every i, next in @stays {
+      earlier.get(i) == if i < from { stayed.get(next) } else { 0 }
+    }
+
+    earlier.add(from, stayed, to)
+  }
+
+  for at, join in @joins {
+    invariant earlier.count == @stays.size
+    invariant every i in 0..at { @joins[i].to < joined.count }
+    invariant every from, to in @stays {
+      earlier.get(from) == stayed.get(to) + joined_paths(@joins[..at], from, joined)
+    }
+
+    earlier.add(join.from, joined, join.to, join.choices)
+    prove @joins[..at + 1] == @joins[..at] + [join]
+  }
+
+  prove @joins[..@joins.size] == @joins
+  earlier
 }
 
 // For each two members that can be joined, with the lower first, the number of ways that join them.
@@ -218,9 +326,7 @@ fn Sweep.paths_before_visits(self) -> List<Counters> {
 fn Sweep.paths_after_visits(self) -> List<Counters> {
   var after = List<Counters>(), paths = Counters.one(@width)
   for visit in reverse @visits {
-    var earlier = Counters.zeros(visit.stays.size, @width)
-    for from, to in visit.stays { earlier.add(from, paths, to) }
-    for join in visit.joins { earlier.add(join.from, paths, join.to, join.choices) }
+    earlier = visit.retreat(paths, paths, @width)
     after.push(replace(edit paths, earlier))
   }
 
