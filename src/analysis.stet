@@ -2,6 +2,7 @@
 part proofs/analysis
 
 import big
+import ./counting
 import ./groups { Group }
 import ./joining { Joining, Pair, joins_no_flank_twice }
 import ./order
@@ -30,6 +31,17 @@ pub spec fn GroupResult.is_fullest(self) -> Bool {
   }
 }
 
+// If the group has a tally, that's exact, and it runs from one of the group's bounds to the other.
+pub spec fn GroupResult.is_tallied(self) -> Bool {
+  if @counts is some(counts) {
+    counts.tally.most_animals == @group.members.size
+      and counts.tally.ways.size == @most_pairs.size + 1
+      and every pairs: List<Pair> {
+        if @group.is_listed_by(pairs) { counts.tally.is_of(pairs) }
+      }
+  }
+}
+
 // The groups hold just the possible pairings, with no flank in two of them.
 pub spec fn are_groups_of(results: [GroupResult], records: Survey) -> Bool {
   (every pair: Pair {
@@ -46,7 +58,7 @@ pub spec fn are_groups_of(results: [GroupResult], records: Survey) -> Bool {
 pub fn analyze(records: Survey, max_steps: Int) -> Analysis {
   claim result.verdicts == records.verdicts()
   claim are_groups_of(result.groups, records)
-  claim every each in result.groups { each.is_fullest() }
+  claim every each in result.groups { each.is_fullest() and each.is_tallied() }
 
   // No way is outside the bounds.
   claim every way: List<Pair> {
@@ -60,6 +72,16 @@ pub fn analyze(records: Survey, max_steps: Int) -> Analysis {
     and records.animals_in(result.fullest.pairs) == result.fewest_animals
   claim records.is_way(records.confirmed.pairs)
     and records.animals_in(records.confirmed.pairs) == result.most_animals
+
+  // There's a tally if every group was counted. It's exact, and runs from one bound to the other.
+  claim (result.tally is none) == any each in result.groups { each.counts is none }
+  claim if result.tally is some(tally) {
+    tally.most_animals == result.most_animals
+      and tally.ways.size == result.most_animals - result.fewest_animals + 1
+      and every pairs: List<Pair> {
+        if records.is_listed_by(pairs) { tally.is_of(pairs) }
+      }
+  }
 
   // The report relies on this order to name the extra joins.
   claim records.confirmed.pairs.is_prefix_of(result.fullest.pairs)
@@ -75,7 +97,7 @@ pub fn analyze(records: Survey, max_steps: Int) -> Analysis {
   most_animals = identities - records.confirmed.pairs.size
   Analysis {
     verdicts,
-    tally: whole_tally(results, most_animals),
+    tally: whole_tally(proof_only(records), results, most_animals),
     groups: results,
     fewest_animals: identities - fullest.pairs.size,
     most_animals,
@@ -87,7 +109,7 @@ fn analyze_groups(records: Survey, possible: [Pair], max_steps: Int) -> List<Gro
   proved require every pair: Pair { possible.has(pair) == records.allows(pair) }
 
   claim are_groups_of(result, records)
-  claim every each in result { each.is_fullest() }
+  claim every each in result { each.is_fullest() and each.is_tallied() }
 
   all = groups.split(records.lefts.size, records.rights.size, possible)
   results = all.map(group => analyze_group(group, max_steps))
@@ -102,13 +124,21 @@ fn possible_pairs(verdicts: [(Pair, survey.Verdict)]) -> List<Pair> {
 }
 
 fn analyze_group(group: Group, max_steps: Int) -> GroupResult {
-  claim result.group == group and result.is_fullest()
+  claim result.group == group and result.is_fullest() and result.is_tallied()
 
   most_pairs = group.most_pairs()
   sweep = Sweep.plan(group, order.choose(group), max_steps)
     else return GroupResult { group, most_pairs, counts: none }
   tally = Tally { most_animals: group.members.size, ways: sweep.ways_by_joins() }
   if tally.ways.size != most_pairs.size + 1 { panic("the tally ends where the bounds do") }
+  prove every pairs: List<Pair> {
+    if group.is_listed_by(pairs) { tally.is_of(pairs) }
+  } by {
+    prove sweep.paths_with(tally.ways.size) == counting.count_ways(pairs, tally.ways.size)
+    prove every joins in 0..tally.ways.size {
+      sweep.paths_with(joins) == counting.count_ways(pairs, joins)
+    }
+  }
 
   ways_by_pair = Map.of_pairs(sweep.ways_by_pair().map(((a, b), ways) => (group.pair(a, b), ways)))
   counts = Counts { tally, ways_by_pair }
@@ -128,9 +158,49 @@ fn Counts.add_up(self) -> Bool {
   in_tally == in_pairs
 }
 
-fn whole_tally(results: [GroupResult], most_animals: Int) -> Tally? {
+fn whole_tally(records: ProofOnly<Survey>, results: [GroupResult], most_animals: Int) -> Tally? {
+  proved require are_groups_of(results, records)
+  proved require every each in results { each.is_tallied() }
+
+  claim (result is none) == any each in results { each.counts is none }
+  claim if result is some(tally) {
+    tally.most_animals == most_animals
+      and tally.ways.size == results.sum(each => each.most_pairs.size) + 1
+      and every pairs: List<Pair> {
+        if records.is_listed_by(pairs) { tally.is_of(pairs) }
+      }
+  }
+
   var whole = Tally.settled(most_animals - results.sum(each => each.group.members.size))
-  for each in results { whole = whole.beside((try each.counts).tally) }
+  for at, each in results {
+    invariant every i in 0..at { results[i].counts is not none }
+    invariant whole.most_animals + results[at..].sum(own => own.group.members.size) == most_animals
+    invariant whole.ways.size == results[..at].sum(own => own.most_pairs.size) + 1
+    invariant every pairs: List<Pair> {
+      if records.is_listed_by(pairs) { whole.is_of(by_group(pairs, results, at)) }
+    }
+
+    own = (try each.counts).tally
+    spec before = whole
+    whole = whole.beside(own)
+    prove every pairs: List<Pair> {
+      if records.is_listed_by(pairs) { whole.is_of(by_group(pairs, results, at + 1)) }
+    } by {
+      (earlier, next) = (by_group(pairs, results, at), pairs.filter(pair => each.group.has(pair)))
+      groups_share_out_the_pairs(records, pairs, results, at)
+      next_group_is_apart(records, pairs, results, at)
+      prove before.is_of(earlier) and own.is_of(next)
+      prove whole.is_of(earlier + next)
+    }
+  }
+
+  prove every pairs: List<Pair> {
+    if records.is_listed_by(pairs) { whole.is_of(pairs) }
+  } by {
+    groups_share_out_the_pairs(records, pairs, results, results.size)
+    tally_ignores_order(whole, by_group(pairs, results, results.size), pairs)
+  }
+
   whole
 }
 

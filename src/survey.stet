@@ -1,4 +1,5 @@
 // Everything that the staff supplied, and what the rules make of each pairing.
+import ./counting
 import ./joining { Joining, Pair, joins_no_flank_twice }
 import ./rules { Assumptions, Distances, Photo, Rule }
 
@@ -63,6 +64,11 @@ pub spec fn Survey.allows(self, pair: Pair) -> Bool {
   @has(pair)
     and (every own in @confirmed.pairs { own.left != pair.left and own.right != pair.right })
     and every rule: Rule { @obey(rule, @lefts[pair.left], @rights[pair.right]) }
+}
+
+// These are the possible pairings, each once and in any order.
+pub spec fn Survey.is_listed_by(self, pairs: [Pair]) -> Bool {
+  counting.has_no_repeats(pairs) and every pair: Pair { pairs.has(pair) == @allows(pair) }
 }
 
 // One way of joining the records: all the confirmed pairs, and any possible ones that don't

@@ -1,4 +1,4 @@
-// Why no way has more pairs than the confirmed ones and each group's most, taken together.
+// Why the groups' bounds and tallies make up those of the whole survey.
 part of analysis
 
 proof fn size_of_a_way(way: List<Pair>, records: Survey, results: [GroupResult]) {
@@ -46,5 +46,63 @@ proof fn groups_limit_a_way(way: [Pair], results: [GroupResult]) {
     groups_limit_a_way(way.filter(pair => not last.group.has(pair)), results[..results.size - 1])
   } else {
     prove way.first() is none
+  }
+}
+
+// The pairs of the first `limit` groups, one group after another.
+spec fn by_group(pairs: [Pair], results: [GroupResult], limit: Int) -> [Pair] {
+  if not (0 < limit <= results.size) { return [] }
+  each = results[limit - 1]
+  by_group(pairs, results, limit - 1) + pairs.filter(pair => each.group.has(pair))
+}
+
+proof fn groups_share_out_the_pairs(
+  records: Survey,
+  pairs: [Pair],
+  results: [GroupResult],
+  limit: Int,
+) {
+  require are_groups_of(results, records), records.is_listed_by(pairs), 0 <= limit <= results.size
+  decreases limit
+
+  claim counting.has_no_repeats(by_group(pairs, results, limit))
+  claim every pair: Pair {
+    by_group(pairs, results, limit).has(pair) == any i in 0..limit { results[i].group.has(pair) }
+  }
+
+  claim by_group(pairs, results, limit).size <= pairs.size
+
+  if limit > 0 {
+    each = results[limit - 1]
+    (earlier, next) =
+      (by_group(pairs, results, limit - 1), pairs.filter(pair => each.group.has(pair)))
+    groups_share_out_the_pairs(records, pairs, results, limit - 1)
+    prove each.group.is_listed_by(next)
+    prove every pair in next { not earlier.has(pair) }
+    prove counting.has_no_repeats(earlier + next)
+  }
+
+  pigeonhole(by_group(pairs, results, limit), pair => pair, pairs)
+}
+
+proof fn next_group_is_apart(records: Survey, pairs: [Pair], results: [GroupResult], at: Int) {
+  require are_groups_of(results, records), records.is_listed_by(pairs), 0 <= at < results.size
+
+  spec next = pairs.filter(pair => results[at].group.has(pair))
+  claim results[at].group.is_listed_by(next)
+  claim counting.are_apart(by_group(pairs, results, at), next)
+
+  groups_share_out_the_pairs(records, pairs, results, at)
+}
+
+proof fn tally_ignores_order(tally: Tally, a: [Pair], b: [Pair]) {
+  require tally.is_of(a), counting.are_the_same(a, b)
+
+  claim tally.is_of(b)
+
+  prove every joins in 0..=tally.ways.size {
+    counting.count_ways(a, joins) == counting.count_ways(b, joins)
+  } by {
+    counting.order_is_ignored(a, b, joins)
   }
 }
