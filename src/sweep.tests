@@ -2,6 +2,8 @@ import random
 import ./groups
 import ./joining { Pair }
 import ./model
+import ./order as orders
+import ./tally
 
 fn in_turn(group: Group) -> List<Int> { List.filled_by(group.members.size, at => at) }
 
@@ -46,6 +48,24 @@ test "larger groups agree with the model, in any order" (seed: u32) {
     model.pairs_where(size, size, (_, _) => rng.chance(density)),
     edit rng,
   )
+}
+
+// The tally is proved, so it can judge the counts by pair where there are too many ways to list.
+test "a pair is in as many ways as the other flanks have, when the counts have several digits" {
+  set_time_limit(120s)
+  var rng = random.new(each(1, 2, 3))
+  possible = model.pairs_where(14, 14, (_, _) => rng.chance(0.95))
+  [group] = groups.split(14, 14, possible) else panic("they're all linked")
+  by_pair = sweep_of(group, orders.choose(group)).ways_by_pair()
+  expect by_pair.size == possible.size
+  for (a, b), count in by_pair {
+    if (a + b) % 7 != 0 { continue }
+    joined = group.pair(a, b)
+    others = possible.filter(pair => pair.left != joined.left and pair.right != joined.right)
+    [rest] = groups.split(14, 14, others) else panic("they're still linked")
+    ways = sweep_of(rest, in_turn(rest).map(at => at / 2 + at % 2 * 13)).ways_by_joins()
+    expect count.bit_length() > 32 and count == tally.Tally { most_animals: 26, ways }.total()
+  }
 }
 
 test "counts beyond 64 bits are exact" {
