@@ -23,8 +23,8 @@ pub fn fullest(possible: [Pair]) -> List<Pair> {
 }
 
 fn propose(possible: [Pair]) -> Joining {
-  first_right = (possible.map(pair => Int(pair.left)).max() else 0) + 1
-  node_count = first_right + (possible.map(pair => Int(pair.right)).max() else 0) + 1
+  (first_right, right_count) = side_sizes(possible)
+  node_count = first_right + right_count
   edges = possible.map(pair => (Int(pair.left), first_right + pair.right))
   network = graph.Network.from_edges(node_count, edges) else panic("each flank has a node")
   var proposed = Joining.new()
@@ -45,7 +45,8 @@ fn is_fullest(proposed: Joining, possible: [Pair]) -> Bool {
   }
 
   cover = find_cover(proposed.pairs, possible)
-  if not Set.of(possible).has_all(Set.of(proposed.pairs)) { return false }
+  joined = Set.of(proposed.pairs)
+  if not Set.of(possible.filter(pair => joined.has(pair))).has_all(joined) { return false }
   if not possible.all(pair => cover.has(left_of(pair)) or cover.has(right_of(pair))) {
     return false
   }
@@ -67,15 +68,25 @@ fn is_fullest(proposed: Joining, possible: [Pair]) -> Bool {
 // right flank of each pair that a free left could break up, by a chain of swaps, and the left of
 // the rest.
 fn find_cover(joined: [Pair], possible: [Pair]) -> Set<Flank> {
-  left_by_right = Map.of(joined, pair => (pair.right, pair.left))
-  var displaces = Map<Size, List<Size>>()
-  for pair in possible {
-    edit others = displaces.get_or_insert(pair.left, [])
-    if left_by_right.get(pair.right) is some(other) { others.push(other) }
+  (left_count, right_count) = side_sizes(possible + joined)
+  var partner = List<Int?>.filled(right_count, none), is_free = List.filled(left_count, true)
+  for pair in joined {
+    partner[pair.right] = Int(pair.left)
+    is_free[pair.left] = false
   }
 
-  joined_lefts = Set.of(left_by_right.values())
-  free = displaces.keys().filter(left => not joined_lefts.has(left))
-  displaced = graph.reachable(free, left => displaces.get(left) else [])
-  Set.of(joined.map(pair => if displaced.has(pair.left) { right_of(pair) } else { left_of(pair) }))
+  swaps = possible.filter_map(pair => (Int(pair.left), try partner[pair.right]))
+  chains = graph.Graph.from_edges(left_count, swaps) else panic("each left flank has a node")
+  is_displaced = chains.descendants(is_free)
+  Set.of(joined.map(pair => if is_displaced[pair.left] { right_of(pair) } else { left_of(pair) }))
+}
+
+// Sizes for two lists that these pairs' left and right flanks can index.
+fn side_sizes(pairs: [Pair]) -> (Int, Int) {
+  var lefts = 0, rights = 0
+  for pair in pairs {
+    (lefts, rights) = (max(lefts, pair.left + 1), max(rights, pair.right + 1))
+  }
+
+  (lefts, rights)
 }
