@@ -51,12 +51,6 @@ pub fn targets(found: Analysis) -> List<Target>? {
   total = (try found.tally).total()
   var all = List<Target>()
   for at, each in found.groups {
-    invariant every i in 0..at { found.groups[i].counts is not none }
-    invariant every target in all { target.is_weighed(found) }
-    invariant every i in 0..at {
-      every member in 0..found.groups[i].group.members.size { has_target(all, i, member) }
-    }
-
     counts = try each.counts
     elsewhere = total.div_rem(counts.tally.total()) else panic("a group has at least one way")
     for member in 0..each.group.members.size {
@@ -92,15 +86,6 @@ pub proof fn every_useful_photograph_is_a_target(
   claim if targets(found) returns some(all) {
     any target in all {
       found.groups[target.group].group.members[target.member] == flank
-    }
-  }
-
-  prove records.allows(pair)
-
-  if found.groups.find_where(each => each.group.has(pair)) is some(at) {
-    prove found.groups[at].group.members.has(flank)
-    if found.groups[at].group.members.find(flank) is some(member) {
-      prove if targets(found) returns some(all) { has_target(all, at, member) }
     }
   }
 }

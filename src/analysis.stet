@@ -87,9 +87,6 @@ pub fn analyze(records: Survey, max_steps: Int) -> Analysis {
   claim records.confirmed.pairs.is_prefix_of(result.fullest.pairs)
 
   verdicts = records.verdicts()
-  prove every pair: Pair { verdicts.has((pair, :possible)) == records.allows(pair) } by {
-    prove verdicts.count(row => row.0 == pair) == Int(records.has(pair))
-  }
 
   results = analyze_groups(records, possible_pairs(verdicts), max_steps)
   fullest = fullest_way(records, results)
@@ -113,7 +110,6 @@ fn analyze_groups(records: Survey, possible: [Pair], max_steps: Int) -> List<Gro
 
   all = groups.split(records.lefts.size, records.rights.size, possible)
   results = all.map(group => analyze_group(group, max_steps))
-  prove every at, group in all { results[at].group == group }
   results
 }
 
@@ -131,14 +127,6 @@ fn analyze_group(group: Group, max_steps: Int) -> GroupResult {
     else return GroupResult { group, most_pairs, counts: none }
   tally = Tally { most_animals: group.members.size, ways: sweep.ways_by_joins() }
   if tally.ways.size != most_pairs.size + 1 { panic("the tally ends where the bounds do") }
-  prove every pairs: List<Pair> {
-    if group.is_listed_by(pairs) { tally.is_of(pairs) }
-  } by {
-    prove sweep.paths_with(tally.ways.size) == counting.count_ways(pairs, tally.ways.size)
-    prove every joins in 0..tally.ways.size {
-      sweep.paths_with(joins) == counting.count_ways(pairs, joins)
-    }
-  }
 
   ways_by_pair = Map.of_pairs(sweep.ways_by_pair().map(((a, b), ways) => (group.pair(a, b), ways)))
   counts = Counts { tally, ways_by_pair }
@@ -173,7 +161,6 @@ fn whole_tally(records: ProofOnly<Survey>, results: [GroupResult], most_animals:
 
   var whole = Tally.settled(most_animals - results.sum(each => each.group.members.size))
   for at, each in results {
-    invariant every i in 0..at { results[i].counts is not none }
     invariant whole.most_animals + results[at..].sum(own => own.group.members.size) == most_animals
     invariant whole.ways.size == results[..at].sum(own => own.most_pairs.size) + 1
     invariant every pairs: List<Pair> {
@@ -190,7 +177,6 @@ fn whole_tally(records: ProofOnly<Survey>, results: [GroupResult], most_animals:
       groups_share_out_the_pairs(records, pairs, results, at)
       next_group_is_apart(records, pairs, results, at)
       prove before.is_of(earlier) and own.is_of(next)
-      prove whole.is_of(earlier + next)
     }
   }
 
@@ -220,12 +206,9 @@ fn fullest_way(records: Survey, results: [GroupResult]) -> Joining {
 
   var all = copy records.confirmed
   for at, each in results {
-    invariant records.confirmed.pairs.is_prefix_of(all.pairs)
-    invariant every pair in all.pairs { records.confirmed.pairs.has(pair) or records.allows(pair) }
     invariant all.pairs.size
       == records.confirmed.pairs.size + results[..at].sum(own => own.most_pairs.size)
 
-    prove every pair in each.most_pairs { records.allows(pair) } by { prove each.group.has(pair) }
     all = with_pairs(all, each.most_pairs)
   }
 

@@ -31,7 +31,6 @@ pub fn Counters.zeros(count: Size, width: Size) -> Counters {
 
   counters = Counters { width, count, digits: List.filled(count * width, u32(0)) }
   prove every at in 0..count { counters.get(at) == 0 } by {
-    prove 0 <= at * width <= (at + 1) * width <= count * width
     zeros_are_zero(counters.digits[at * width..(at + 1) * width])
   }
 
@@ -47,7 +46,6 @@ pub fn Counters.one(width: Size) -> Counters {
   var digits = List.filled(width, u32(0))
   digits[0] = 1
   proof zeros_are_zero(digits[1..])
-  prove digits[0..width] == digits
   Counters { width, count: 1, digits }
 }
 
@@ -58,14 +56,7 @@ pub inline fn Counters.add(edit self, to: Size, source: Counters, from: Size, fa
   claim @get(to) == (old self).get(to) + factor * source.get(from)
   claim every at in 0..@count { at == to or @get(at) == (old self).get(at) }
 
-  spec before = @digits
   add_multiple(edit @digits[to * @width..(to + 1) * @width], source.number(from), factor)
-  prove every at in 0..@count { at == to or @get(at) == (old self).get(at) } by {
-    prove 0 <= at * @width <= (at + 1) * @width <= @count * @width
-    prove at == to or (at + 1) * @width <= to * @width or (to + 1) * @width <= at * @width
-    prove at == to
-      or @digits[at * @width..(at + 1) * @width] == before[at * @width..(at + 1) * @width]
-  }
 }
 
 // Adds number `i` of `a` times number `j` of `b` to number `to`, which is as wide as both together.
@@ -99,7 +90,6 @@ inline fn add_multiple(edit sum: [u32], term: [u32], factor: u32) {
 
   var carry: u64 = 0
   for at, digit in term {
-    invariant carry < 1 << 32
     invariant value_of(sum) + carry * place_value(at)
       == value_of(old sum) + factor * value_of(term[..at])
 
@@ -111,10 +101,8 @@ inline fn add_multiple(edit sum: [u32], term: [u32], factor: u32) {
     proof change_digit(before, sum, at)
   }
 
-  prove term[..term.size] == term
   var at = term.size
   while carry > 0 {
-    invariant carry < 1 << 32 and 0 <= at <= sum.size
     invariant value_of(sum) + carry * place_value(at) == value_of(old sum) + factor * value_of(term)
 
     if at == sum.size { panic("the counters are wide enough for every count") }

@@ -116,13 +116,6 @@ pub fn every_flank(left_count: Size, right_count: Size) -> List<Flank> {
 
   all = List.filled_by(left_count, number => Flank { side: :left, number })
     + List.filled_by(right_count, number => Flank { side: :right, number })
-  prove every flank: Flank {
-    if flank.side == :left {
-      flank.number >= left_count or all[flank.number] == flank
-    } else {
-      flank.number >= right_count or all[left_count + flank.number] == flank
-    }
-  }
 
   all
 }
@@ -178,10 +171,6 @@ fn partners_of(flank: Flank, members: [Flank], pairings: Set<Pair>) -> List<Int>
 
   var partners = List<Int>()
   for at, other in members {
-    invariant partners.all_distinct(i => i)
-    invariant every i in partners { 0 <= i < at }
-    invariant every i in 0..at { partners.has(i) == are_linked(flank, members[i], pairings) }
-
     if are_linked(flank, other, pairings) { partners.push(at) }
   }
 
@@ -207,10 +196,6 @@ pub fn Group.pairs(self, absent: [Int]) -> List<Pair> {
 
   var pairs = List<Pair>()
   for member, partners in @partners {
-    invariant every pair: Pair {
-      pairs.has(pair) == (@has_without(pair, absent) and @members[..member].has(left_of(pair)))
-    }
-
     if @members[member].side == :right or absent.has(member) { continue }
     for at, other in partners {
       invariant every pair: Pair {

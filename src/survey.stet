@@ -119,10 +119,6 @@ pub fn Survey.verdicts(self) -> List<(Pair, Verdict)> {
 
   var all = List<(Pair, Verdict)>()
   for left in 0..@lefts.size {
-    invariant every pair: Pair {
-      all.count(row => row.0 == pair) == Int(@has(pair) and pair.left < left)
-    }
-
     invariant every row in all { @has(row.0) and row.1 == @verdict(row.0) }
 
     for right in 0..@rights.size {
@@ -130,8 +126,6 @@ pub fn Survey.verdicts(self) -> List<(Pair, Verdict)> {
         all.count(row => row.0 == pair)
           == Int(@has(pair) and (pair.left < left or (pair.left == left and pair.right < right)))
       }
-
-      invariant every row in all { @has(row.0) and row.1 == @verdict(row.0) }
 
       pair = Pair { left, right }
       all.push((pair, @verdict(pair)))

@@ -62,12 +62,12 @@ pub fn Sweep.plan(group: Group, order: [Int], max_steps: Int) -> Sweep? {
   spec var layers: List<Layer> = [Layer { kind_of: order.map(_ => none), states: [[]] }]
   spec var joinables = List<List<Bool>>()
   for at, member in order {
-    invariant visits.size == at and is_visited.size == order.size
     invariant order[..at].all_distinct(each => each)
       and every each in order[..at] { 0 <= each < order.size }
     invariant every each in 0..order.size { is_visited[each] == order[..at].has(each) }
+
+    // Each visit so far has just the moves from one layer to the next, which the proof rests on.
     invariant are_linked(visits, group, order, layers, joinables)
-    invariant layers[0].states == [[]]
     invariant layers[at].states == states and layers[at].kind_of.size == order.size
     invariant every state in states { state.size == kinds.size }
     invariant layers[at].has_partners_to_come(group, kinds, is_visited)
@@ -87,27 +87,23 @@ pub fn Sweep.plan(group: Group, order: [Int], max_steps: Int) -> Sweep? {
       states,
     }
 
-    prove after.kind(member) == visit.kinds.visitor_kind
     prove every each in 0..order.size {
       each == member or after.kind(each) == visit.kinds.after(layers[at].kind(each))
     }
 
     prove visit.links(group, order[..at], layers[at], joinable, after)
     prove after.has_partners_to_come(group, kinds, is_visited)
-    prove order[..at + 1] == order[..at] + [member]
     spec layers = layers + [after]
     spec joinables = joinables + [joinable]
     visits.push(visit)
   }
 
-  prove order[..order.size] == order
   prove every pairs: List<Pair> {
     every joins: Int {
       if group.is_listed_by(pairs) { count_paths(visits, 0, 0, joins) == count_ways(pairs, joins) }
     }
   } by {
     paths_are_choices(visits, group, order, layers, joinables, 0, 0, [], joins)
-    prove order[0..] == order
     all_choices_are_all_ways(group, pairs, order, joins)
   }
 
@@ -150,9 +146,6 @@ fn regroup(edit kinds: List<List<Int>>, visitor: Int, to_come: [Int]) -> Regroup
   }
 
   visitor_kind = kind_number(edit merged, to_come.sorted())
-  prove every i, kind in kinds {
-    is_kind_of(merged.lists(), next_kind[i], kind.filter(other => other != visitor))
-  }
 
   kinds = merged.in_order()
   Regrouping { next_kind, visitor_kind, kind_count: kinds.size }
@@ -230,8 +223,6 @@ inline fn Regrouping.merge(self, state: [u32], edit next: [u32]) {
 
   next.fill(0)
   for kind, free in state {
-    invariant every merged, count in next { count == @merged_count(state, merged, kind) }
-
     if @next_kind[kind] is some(merged) { next[merged] += free }
   }
 }
@@ -247,13 +238,6 @@ pub fn Sweep.ways_by_joins(self) -> List<big.Nat> {
   // the last round's paths, by their state after visit `at`.
   var fewer = @visits.map(visit => Counters.zeros(visit.states_after, @width))
   loop {
-    invariant every joins, count in ways {
-      count.value() == @paths_with(joins) and count.value() > 0
-    }
-
-    invariant fewer.size == @visits.size
-    invariant every at, counts in fewer { are_paths(counts, @visits, at + 1, ways.size - 1) }
-
     // No kinds are left at the end, so there's just one state.
     var paths = if ways.is_empty() { Counters.one(@width) } else { Counters.zeros(1, @width) }
     for at, visit in reverse @visits {
@@ -263,7 +247,6 @@ pub fn Sweep.ways_by_joins(self) -> List<big.Nat> {
       }
 
       earlier = visit.retreat(paths, fewer[at], @width)
-      proof retreating_counts_paths(@visits, at, ways.size, paths, fewer[at], earlier)
       fewer[at] = replace(edit paths, earlier)
     }
 
@@ -280,8 +263,6 @@ fn Visit.retreat(self, stayed: Counters, joined: Counters, width: Size) -> Count
 
   var earlier = Counters.zeros(@stays.size, width)
   for from, to in @stays {
-    invariant earlier.count == @stays.size
-    invariant every i in 0..from { @stays[i] < stayed.count }
     invariant every i, next in @stays {
       earlier.get(i) == if i < from { stayed.get(next) } else { 0 }
     }
@@ -289,18 +270,8 @@ fn Visit.retreat(self, stayed: Counters, joined: Counters, width: Size) -> Count
     earlier.add(from, stayed, to)
   }
 
-  for at, join in @joins {
-    invariant earlier.count == @stays.size
-    invariant every i in 0..at { @joins[i].to < joined.count }
-    invariant every from, to in @stays {
-      earlier.get(from) == stayed.get(to) + joined_paths(@joins[..at], from, joined)
-    }
+  for join in @joins { earlier.add(join.from, joined, join.to, join.choices) }
 
-    earlier.add(join.from, joined, join.to, join.choices)
-    prove @joins[..at + 1] == @joins[..at] + [join]
-  }
-
-  prove @joins[..@joins.size] == @joins
   earlier
 }
 

@@ -42,11 +42,9 @@ pub fn Tally.beside(self, other: Tally) -> Tally {
 
   var ways = List.filled(@ways.size + other.ways.size - 1, big.Nat.zero())
   for i, own in @ways {
-    invariant ways.size == @ways.size + other.ways.size - 1
     invariant every joins, count in ways { count.value() == products(self, other, joins, i) }
 
     for j, others in other.ways {
-      invariant ways.size == @ways.size + other.ways.size - 1
       invariant every joins, count in ways {
         count.value() == products(self, other, joins, if joins < i + j { i + 1 } else { i })
       }

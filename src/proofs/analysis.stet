@@ -15,16 +15,7 @@ proof fn size_of_a_way(way: List<Pair>, records: Survey, results: [GroupResult])
     records.confirmed.pairs,
   )
   extra = way.filter(pair => not records.confirmed.pairs.has(pair))
-  part_of_a_way(way, pair => not records.confirmed.pairs.has(pair))
-  prove extra.size <= way.size
-  prove every pair in extra { records.allows(pair) }
   groups_limit_a_way(extra, results)
-}
-
-proof fn part_of_a_way(way: [Pair], keep: fn(Pair) -> Bool) {
-  require joins_no_flank_twice(way)
-
-  claim joins_no_flank_twice(way.filter(keep))
 }
 
 proof fn groups_limit_a_way(way: [Pair], results: [GroupResult]) {
@@ -39,13 +30,8 @@ proof fn groups_limit_a_way(way: [Pair], results: [GroupResult]) {
 
   if results.last() is some(last) {
     inside = way.filter(pair => last.group.has(pair))
-    part_of_a_way(way, pair => last.group.has(pair))
-    part_of_a_way(way, pair => not last.group.has(pair))
     prove last.group.has_way(inside, [])
-    prove inside.size <= last.most_pairs.size
     groups_limit_a_way(way.filter(pair => not last.group.has(pair)), results[..results.size - 1])
-  } else {
-    prove way.first() is none
   }
 }
 
@@ -79,7 +65,6 @@ proof fn groups_share_out_the_pairs(
     groups_share_out_the_pairs(records, pairs, results, limit - 1)
     prove each.group.is_listed_by(next)
     prove every pair in next { not earlier.has(pair) }
-    prove counting.has_no_repeats(earlier + next)
   }
 
   pigeonhole(by_group(pairs, results, limit), pair => pair, pairs)

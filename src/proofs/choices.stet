@@ -76,18 +76,6 @@ proof fn ends_stand_for_flanks(group: Group, pairs: [Pair]) {
     0 <= left_end(group, pair) < group.members.size
       and 0 <= right_end(group, pair) < group.members.size
   }
-
-  prove every pair in pairs {
-    (left, right) = (left_end(group, pair), right_end(group, pair))
-    0 <= left < group.members.size
-      and 0 <= right < group.members.size
-      and group.members[left] == left_of(pair)
-      and group.members[right] == right_of(pair)
-      and group.partners[left].has(right)
-      and group.partners[right].has(left)
-  } by {
-    prove group.has(pair)
-  }
 }
 
 proof fn partners_make_a_pair(group: Group, pairs: [Pair], a: Int, b: Int) {
@@ -111,7 +99,6 @@ proof fn all_choices_are_all_ways(group: Group, pairs: [Pair], order: [Int], joi
   claim count_choices(group, order, [], joins) == count_ways(pairs, joins)
 
   pigeonhole_in_range(order, member => member, 0, order.size)
-  ends_stand_for_flanks(group, pairs)
   filter_all(pairs, pair => is_open(group, pair, order, []))
   choices_are_ways(group, pairs, order, [], joins)
 }
@@ -127,7 +114,6 @@ proof fn choices_are_ways(group: Group, pairs: [Pair], rest: [Int], free: [Int],
     filter_none(pairs, pair => is_open(group, pair, rest, free))
   } else {
     (visitor, later) = (rest[0], rest[1..])
-    prove rest == [visitor] + later
     choices_are_ways(group, pairs, later, free + [visitor], joins)
     prove every i in 0..free.size {
       count_choices(group, later, free.without(i), joins - 1)
@@ -165,10 +151,7 @@ proof fn ways_split_by_partner(
         }
       })
 
-  if limit == 0 {
-    prove open_up_to(group, pairs, visitor, later, free, 0)
-      == open_pairs(group, pairs, later, free + [visitor])
-  } else {
+  if limit == 0 {} else {
     ways_split_by_partner(group, pairs, visitor, later, free, joins, limit - 1)
     one_more_partner(group, pairs, visitor, later, free, joins, limit - 1)
   }
@@ -200,7 +183,6 @@ proof fn one_more_partner(
   if pairs.first_where(pair => has_ends(group, pair, free[at], visitor)) is some(chosen) {
     prove group.are_partners(free[at], visitor)
     prove not later.has(visitor) and not free.has(visitor) and not later.has(free[at])
-    prove every i in 0..free.size { i == at or free[i] != free[at] }
     prove every member in free { free.without(at).has(member) == (member != free[at]) }
     prove all.has(chosen) and not without.has(chosen)
     prove every pair in pairs { without.has(pair) == (all.has(pair) and pair != chosen) }

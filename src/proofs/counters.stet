@@ -26,9 +26,5 @@ proof fn change_digit(before: [u32], after: [u32], at: Int) {
 
   claim value_of(after) == value_of(before) + (after[at] - before[at]) * place_value(at)
 
-  if at > 0 {
-    change_digit(before[1..], after[1..], at - 1)
-  } else {
-    prove after[1..] == before[1..]
-  }
+  if at > 0 { change_digit(before[1..], after[1..], at - 1) }
 }

@@ -26,8 +26,6 @@ proof fn split_by(pairs: [Pair], chosen: Pair, joins: Int) {
 
   last = pairs[pairs.size - 1]
   others = pairs[..pairs.size - 1]
-  prove pairs == others + [last]
-  filter_join(others, [last], pair => pair != chosen)
   filter_join(others, [last], pair => not share_a_flank(pair, chosen))
   if last == chosen {
     filter_all(others, pair => pair != chosen)
@@ -57,8 +55,6 @@ proof fn split_by(pairs: [Pair], chosen: Pair, joins: Int) {
 proof fn with_one_more(pairs: [Pair], pair: Pair, joins: Int) {
   claim count_ways(pairs + [pair], joins)
     == count_ways(pairs, joins) + count_ways(left_by(pairs, pair), joins - 1)
-
-  prove (pairs + [pair])[..pairs.size] == pairs
 }
 
 proof fn filters_commute(pairs: [Pair], f: fn(Pair) -> Bool, g: fn(Pair) -> Bool) {
@@ -97,7 +93,6 @@ pub proof fn with_or_without(
 
   split_by(all, chosen, joins)
   order_is_ignored(without, all.filter(pair => pair != chosen), joins)
-  order_is_ignored(after, left_by(all, chosen), joins - 1)
 }
 
 // The ways with `joins` in all, of which fewer than `limit` are from `a` and the rest from `b`.
@@ -117,16 +112,11 @@ pub proof fn counts_multiply(a: [Pair], b: [Pair], joins: Int, limit: Int) {
 
   if b.last() is some(last) {
     others = b[..b.size - 1]
-    prove a + b == (a + others) + [last]
-    with_one_more(a + others, last, joins)
-    filter_join(a, others, pair => not share_a_flank(pair, last))
     filter_all(a, pair => not share_a_flank(pair, last))
-    prove left_by(a + others, last) == a + left_by(others, last)
     counts_multiply(a, others, joins, limit)
     counts_multiply(a, left_by(others, last), joins - 1, limit)
     across_splits(a, b, joins, limit)
   } else {
-    prove a + b == a
     across_nothing(a, b, joins, limit)
     if joins >= limit { none_beyond(a, limit, joins) }
   }

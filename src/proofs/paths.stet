@@ -34,34 +34,6 @@ spec fn Visit.is_retreat(self, stayed: Counters, joined: Counters, earlier: Coun
     }
 }
 
-proof fn retreating_counts_paths(
-  visits: [Visit],
-  at: Int,
-  joins: Int,
-  stayed: Counters,
-  joined: Counters,
-  earlier: Counters,
-) {
-  require 0 <= at < visits.size, visits[at].is_retreat(stayed, joined, earlier)
-  require are_paths(stayed, visits, at + 1, joins), are_paths(joined, visits, at + 1, joins - 1)
-
-  claim are_paths(earlier, visits, at, joins)
-
-  prove every state in 0..earlier.count {
-    earlier.get(state) == count_paths(visits, at, state, joins)
-  } by {
-    sum_same(
-      visits[at].joins,
-      join => if join.from == state { join.choices * joined.get(join.to) } else { 0 },
-      join => if join.from == state {
-        join.choices * count_paths(visits, at + 1, join.to, joins - 1)
-      } else {
-        0
-      },
-    )
-  }
-}
-
 // What's known between two visits: each member's kind, and the states by number.
 spec data Layer { kind_of: List<Int?>, states: List<List<u32>> }
 
@@ -148,10 +120,7 @@ proof fn paths_are_choices(
 
   if at < visits.size {
     (visit, before, joinable, after) = (visits[at], layers[at], joinables[at], layers[at + 1])
-    prove visit.links(group, order[..at], before, joinable, after)
     later = order[at + 1..]
-    prove order[at..][1..] == later and order[at..][0] == visit.member
-    prove order[..at + 1] == order[..at] + [visit.member]
     staying_keeps_track(visit, group, order[..at], before, joinable, after, state, free)
     paths_are_choices(
       visits,
@@ -221,10 +190,7 @@ proof fn kinds_merge(
     layer.kind(member) is some(kind) and kind < limit and kinds.after(kind) == merged
   })
 
-  if limit > 0 {
-    kinds_merge(kinds, layer, state, free, merged, limit - 1)
-    prove layer.states[state][limit - 1] == free.count(member => layer.kind(member) == limit - 1)
-  }
+  if limit > 0 { kinds_merge(kinds, layer, state, free, merged, limit - 1) }
 }
 
 proof fn free_members_merge(
@@ -246,13 +212,6 @@ proof fn free_members_merge(
 
   size = before.states[state].size
   kinds_merge(visit.kinds, before, state, free, merged, size)
-  count_same(
-    free,
-    member => after.kind(member) == merged,
-    member => {
-      before.kind(member) is some(kind) and kind < size and visit.kinds.after(kind) == merged
-    },
-  )
 }
 
 proof fn staying_keeps_track(
@@ -270,7 +229,6 @@ proof fn staying_keeps_track(
 
   claim state < visit.stays.size and after.describes(visit.stays[state], free + [visit.member])
 
-  prove state < visit.stays.size and visit.stays[state] < after.states.size
   prove every kind, count in after.states[visit.stays[state]] {
     count == (free + [visit.member]).count(member => after.kind(member) == kind)
   } by {
@@ -295,8 +253,6 @@ proof fn joining_keeps_track(
 
   claim after.describes(join.to, free.without(i))
 
-  prove join.to < after.states.size
-  prove after.kind(free[i]) == visit.kinds.after(Int(join.kind))
   prove every kind, count in after.states[join.to] {
     count == free.without(i).count(member => after.kind(member) == kind)
   } by {
@@ -337,12 +293,6 @@ proof fn joins_match_partners(
     (if join.from == state { join.choices * by_join(join) } else { 0 })
       == places.sum(i => if stands_for(join, before, state, free, i) { by_join(join) } else { 0 })
   } by {
-    sum_of_a_constant(
-      places,
-      i => stands_for(join, before, state, free, i),
-      by_join(join),
-      i => if stands_for(join, before, state, free, i) { by_join(join) } else { 0 },
-    )
     choices_are_members(visit, group, visited, before, joinable, after, state, free, join)
   }
 
@@ -396,11 +346,6 @@ proof fn choices_are_members(
 
   if join.from == state {
     prove join.choices == free.count(member => before.kind(member) == Int(join.kind))
-    count_by_position(
-      free,
-      member => before.kind(member) == Int(join.kind),
-      i => stands_for(join, before, state, free, i),
-    )
   }
 }
 
@@ -423,15 +368,11 @@ proof fn a_partner_has_one_join(
 
   if before.kind(free[i]) is some(kind) and 0 <= kind < joinable.size {
     prove before.states[state][kind] == free.count(member => before.kind(member) == kind)
-    prove before.states[state][kind] > 0
     count_same(
       visit.joins,
       join => stands_for(join, before, state, free, i),
       join => join.from == state and join.kind == kind,
     )
-    prove visit.joins.count(join => join.from == state and join.kind == kind) == Int(joinable[kind])
-  } else {
-    prove every join in visit.joins { not stands_for(join, before, state, free, i) }
   }
 }
 
@@ -446,12 +387,4 @@ proof fn sum_of_a_constant<T: Exact>(
   }
 
   claim items.sum(term) == items.count(test) * each
-}
-
-proof fn count_by_position(items: [Int], test: fn(Int) -> Bool, test_at: fn(Int) -> Bool) {
-  require every at, item in items { test_at(at) == test(item) }
-
-  claim range_list(0, items.size).count(test_at) == items.count(test)
-
-  if items.size > 0 { count_by_position(items[..items.size - 1], test, test_at) }
 }

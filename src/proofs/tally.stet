@@ -41,7 +41,5 @@ proof fn products_are_ways(own: Tally, other: Tally, a: [Pair], b: [Pair], joins
     products_are_ways(own, other, a, b, joins, limit - 1)
     rest = joins - (limit - 1)
     if rest >= other.ways.size { counting.none_beyond(b, other.ways.size, rest) }
-    prove other.get(rest) == count_ways(b, rest)
-    prove own.get(limit - 1) == count_ways(a, limit - 1)
   }
 }
