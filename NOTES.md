@@ -8,6 +8,10 @@
   true pairings.
 - **Do different age classes rule a pairing out?** Only when no birth date fits both, because
   tigers grow. A subadult in January may be the adult of February, but not the other way round.
+- **Must one error in the clocks suit all of a tiger's photographs?** It's only asked of two at a
+  time. With `--clock-slack`, a pairing stays possible if each of its journeys fits, even if they
+  couldn't all fit together. That never rules out a true pairing, but may lower the lower bound and
+  raise the counts. Doing better would take a search over the orders of the photographs.
 - **What is "the most ambiguity"?** It's taken to be the number of ways left after the photograph's
   least helpful result. An average would treat the ways as equally likely, which they aren't.
 - **What if a confirmed pair breaks a rule?** It stays together, with a warning.
@@ -20,7 +24,8 @@
 1. No left identity is ever joined to two right ones, nor a right one to two left ones.
 2. Confirmed pairs always stay together.
 3. Two records that could be one tiger are never ruled out, and every pairing that is ruled out
-   comes with a true reason.
+   comes with a true reason. Two photographs that couldn't be one tiger always rule their pairing
+   out, unless it's confirmed.
 4. The bounds and tallies are exact: each way is counted once, and nothing is rounded or sampled.
 5. No other two-sided photograph is sure to leave fewer ways than the one that's recommended.
 6. A share of the ways is shown as a count, and never as a chance or a population estimate.
@@ -28,7 +33,8 @@
 ## Other rules
 
 - Names of identities, cameras and columns ignore case and the spaces around them. The first
-  spelling is the one that's shown. Other columns, and rows with only commas, are ignored.
+  spelling is the one that's shown. Other columns, and rows with only commas, are ignored. A column
+  that's needed can't be given twice, and any other row has a cell for each column.
 - A left and a right identity that share a name are unrelated unless they're confirmed.
 - `l`, `r`, `f`, `m`, `u` (for sex) and `sub-adult` are accepted. A time may have seconds, and a `T`
   in place of the space.
@@ -37,6 +43,10 @@
 - Two cameras with no distance rule nothing out, and get a warning. Two different distances for the
   same cameras are refused. Distances are rounded down to the metre.
 - A tiger of unknown age can still clash on age, if it was seen before the other was born.
-- An exclusion gives one reason: a confirmed pair if there is one, then sex, age and travel.
+- An exclusion gives one reason: a confirmed pair if there is one, then sex, age and travel. If the
+  clocks would leave time for a journey but the age classes don't, the reason is travel, and it
+  names the ages.
+- The report says that counts aren't probabilities whenever it shows a tally, even just one group's.
+  In `--pairings`, a possible pairing of a group that wasn't counted has no group and no counts.
 - Photographs that are equally good are listed by group, then left before right, then as they come
   in the file. The report says how many tie for best.

@@ -56,17 +56,40 @@ minutes and several GB. Judging the pairings of 50,000 photographs takes about t
 
 **Proved,** for the records as they were read:
 
-- Two photographs clash exactly when no tiger that keeps to the assumptions could be in both.
-- A pairing is possible exactly when neither flank is confirmed and no two of its photographs clash.
-  Every other pairing is confirmed, or is excluded for a reason that's true.
-- The confirmed pairs never join a flank twice. Nor does the way that's shown with the fewest
-  animals, which keeps every confirmed pair. (Each join is checked as it's added.)
-- Given the counts, the recommended photograph has the best worst case.
+- Two photographs clash exactly when no tiger that keeps to the assumptions could be in both. That's
+  about two photographs at a time, and not all of a tiger's at once (see NOTES.md).
+- Adding a distance changes no other distance.
+- Every pairing is judged exactly once. It's possible exactly when neither flank is confirmed and no
+  two of its photographs clash. Every other pairing is confirmed, or is excluded for a reason that's
+  true.
+- The groups hold just the possible pairings, and no flank is in two of them.
+- The bounds are exact, for each group and for the whole survey: no way is outside them, and some
+  way reaches each. The way that's shown with the fewest animals keeps every confirmed pair, joins no
+  flank twice, and adds only possible pairings.
+- Every tally is exact, for each group and for the whole survey, and runs from one bound to the
+  other. `count_ways` in src/counting.stet defines what's counted.
+- If every group was counted, each photograph that could tell two ways apart is weighed, by the
+  worst of all that it could show. Given the number of ways that each finding leaves, the first on
+  the shortlist has the best worst case.
 
-**Checked on every run:** each group's tally ends at the bound that a separate method finds, and
-agrees with its counts by pair.
+**Checked on every run.** The proofs of the groups, bounds and tallies rely on these checks, so a
+slip here would stop the program and not give a wrong number:
 
-**Only tested:** that the bounds, the tallies, and the counts by pair and by photograph are right,
-which includes that no counted way joins a flank twice or parts a confirmed pair. They're compared
-with a list of every way on small surveys, and with known formulas on large ones. Also only tested
-are reading the files, and the wording of the output.
+- No possible pairing crosses between the groups that the graph library finds.
+- The pairs that it finds for the lower bound are possible, and join no flank twice. A set of as
+  many flanks touches every possible pairing, which shows that there can't be more.
+- The count visits each member of a group once, never outgrows its digits, and ends at the bound.
+
+Each group's counts by pair are also checked to add up to the joins in its tally.
+
+**Only tested:**
+
+- The counts by pair in `--pairings`, and the ways and animals that each finding leaves, on which
+  the recommendation rests. They're compared with a list of every way on small surveys, and the
+  counts by pair with the proved tally on larger ones.
+- That the program finishes, that it counts a group within `--effort`, and that the groups are as
+  small as they can be.
+- Reading the files and options, the warnings, and all that's printed. Random surveys go through the
+  whole command, and each word and number of the output is compared with a separate model's. They
+  have every age class, several photographs of an identity, missing distances and varied assumptions.
+  The report and the pairings are also compared when only some groups are counted.
