@@ -38,8 +38,8 @@ photographs clash:
 | age | no birth date fits both age classes at those times | `--subadult-from 365`, `--adult-from 730` (days) |
 | travel | the cameras are too far apart for the time between them | `--speed 10` (km/h) |
 
-If the cameras' clocks may disagree, allow for it with `--clock-slack 5m`, say. One error in the
-clocks has to suit both the ages and the journey.
+If the cameras' clocks may disagree, allow for it with `--clock-slack 5m`, say. One error in
+the clocks has to suit both the ages and the journey.
 
 The exit code is 0 on success, 1 for a mistake in the records, 2 for a wrong option or a file that
 can't be read, 3 if a group was too tangled to count, and 4 if output was lost.
@@ -64,8 +64,8 @@ minutes and several GB. Judging the pairings of 50,000 photographs takes about t
   true.
 - The groups hold just the possible pairings, and no flank is in two of them.
 - The bounds are exact, for each group and for the whole survey: no way is outside them, and some
-  way reaches each. The way that's shown with the fewest animals keeps every confirmed pair, joins no
-  flank twice, and adds only possible pairings.
+  way reaches each. The way that's shown with the fewest animals keeps every confirmed pair, joins
+  no flank twice, and adds only possible pairings.
 - Every tally is exact, for each group and for the whole survey, and runs from one bound to the
   other. `count_ways` in src/counting.stet defines what's counted.
 - If every group was counted, each photograph that could tell two ways apart is weighed, by the
@@ -91,5 +91,5 @@ Each group's counts by pair are also checked to add up to the joins in its tally
   small as they can be.
 - Reading the files and options, the warnings, and all that's printed. Random surveys go through the
   whole command, and each word and number of the output is compared with a separate model's. They
-  have every age class, several photographs of an identity, missing distances and varied assumptions.
-  The report and the pairings are also compared when only some groups are counted.
+  have every age class, several photographs of an identity, missing distances and varied
+  assumptions. The report and the pairings are also compared when only some groups are counted.

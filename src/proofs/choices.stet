@@ -180,6 +180,12 @@ proof fn one_more_partner(
   without = open_up_to(group, pairs, visitor, later, free, at)
   after = open_pairs(group, pairs, later, free.without(at))
   ends_stand_for_flanks(group, pairs)
+
+  // Without this step, the search takes half a minute.
+  prove counting.has_no_repeats(all)
+    and counting.has_no_repeats(without)
+    and counting.has_no_repeats(after)
+
   if pairs.first_where(pair => has_ends(group, pair, free[at], visitor)) is some(chosen) {
     prove group.are_partners(free[at], visitor)
     prove not later.has(visitor) and not free.has(visitor) and not later.has(free[at])
@@ -190,8 +196,6 @@ proof fn one_more_partner(
       after.has(pair) == (all.has(pair) and not counting.share_a_flank(pair, chosen))
     }
 
-    prove counting.has_no_repeats(all)
-    prove counting.has_no_repeats(after)
     prove counting.has_no_repeats(counting.left_by(all, chosen))
     prove every pair in counting.left_by(all, chosen) { pairs.has(pair) and after.has(pair) }
     prove every pair in after { pairs.has(pair) and counting.left_by(all, chosen).has(pair) }

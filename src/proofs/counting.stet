@@ -61,6 +61,27 @@ proof fn filters_commute(pairs: [Pair], f: fn(Pair) -> Bool, g: fn(Pair) -> Bool
   claim pairs.filter(f).filter(g) == pairs.filter(g).filter(f)
 }
 
+proof fn filter_adds_no_repeats(pairs: [Pair], keep: fn(Pair) -> Bool) {
+  require has_no_repeats(pairs)
+
+  claim has_no_repeats(pairs.filter(keep))
+}
+
+proof fn the_same_are_left(a: [Pair], b: [Pair], joined: Pair) {
+  require are_the_same(a + [joined], b)
+
+  claim are_the_same(a, b.filter(pair => pair != joined))
+  claim are_the_same(left_by(a, joined), left_by(b, joined))
+
+  prove has_no_repeats(a) and not a.has(joined)
+  prove every pair in a { (a + [joined]).has(pair) and b.has(pair) }
+  prove every pair in b { pair == joined or a.has(pair) }
+
+  filter_adds_no_repeats(a, pair => not share_a_flank(pair, joined))
+  filter_adds_no_repeats(b, pair => not share_a_flank(pair, joined))
+  filter_adds_no_repeats(b, pair => pair != joined)
+}
+
 pub proof fn order_is_ignored(a: [Pair], b: [Pair], joins: Int) {
   require are_the_same(a, b)
   decreases a.size
@@ -70,6 +91,10 @@ pub proof fn order_is_ignored(a: [Pair], b: [Pair], joins: Int) {
   if a.last() is some(last) {
     others = a[..a.size - 1]
     split_by(b, last, joins)
+
+    // Without these two steps, the search takes half a minute.
+    prove a == others + [last]
+    the_same_are_left(others, b, last)
     order_is_ignored(others, b.filter(pair => pair != last), joins)
     order_is_ignored(left_by(others, last), left_by(b, last), joins - 1)
   } else {
