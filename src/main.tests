@@ -161,6 +161,15 @@ test "a missing file is never taken for an empty one" with scenarios {
   })
 }
 
+test "a second file of one kind is refused, so that the first is never left unread" with scenarios {
+  with_example(() => {
+    (option, header) = each(("--confirmed", "left,right\n"), ("--distances", "from,to,km\n"))
+    write_file("more.csv", header)
+    expect run_command("{example} {option} more.csv")
+      == CommandResult { exit_code: 2, stderr: "flanks: {option} was given twice (see --help)\n" }
+  })
+}
+
 test "assumptions that make no sense are refused" with scenarios {
   with_example(() => {
     options = each("--speed 0", "--speed fast", "--clock-slack=-1m", "--adult-from 365")
