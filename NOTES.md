@@ -35,6 +35,8 @@
 - Names of identities, cameras and columns ignore case and the spaces around them. The first
   spelling is the one that's shown. Other columns, and rows with only commas, are ignored. A column
   that's needed can't be given twice, and any other row has a cell for each column.
+- An option that's given twice is refused, so all the confirmed pairs go in one file, and all the
+  distances in another.
 - A left and a right identity that share a name are unrelated unless they're confirmed.
 - `l`, `r`, `f`, `m`, `u` (for sex) and `sub-adult` are accepted. A time may have seconds, and a `T`
   in place of the space.

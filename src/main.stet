@@ -92,7 +92,7 @@ fn run(options: Options) -> Outcome {
 }
 
 fn main() -> u8 {
-  options = cli.read<Options>("flanks") catch e { return cli.report(e) }
+  options = cli.read<Options>("flanks", reject_repeats: true) catch e { return cli.report(e) }
   outcome = run(options) catch e {
     return io.report(e.outcome.exit_code, "flanks: {system.unquoted_line(e.message)}")
   }
