@@ -35,6 +35,11 @@ test "other columns may share a name, and a row of commas may have any length" {
   expect read_survey(text, none, none, usual).lefts[0].photos.map(photo => photo.line) == [3]
 }
 
+test "a row of commas above the header is ignored too" {
+  text = ",,,,,\n{header}L1,left,f,adult,2026-01-01 10:00,A\n"
+  expect read_survey(text, none, none, usual).lefts[0].photos.map(photo => photo.line) == [3]
+}
+
 test "a column that's needed can't be given twice, and a row has a cell for each column" {
   expect read_survey("identity,side,sex,age,time,camera,SEX\n", none, none, usual) fails BadInput {
     sheet: :photos,
