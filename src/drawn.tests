@@ -28,9 +28,9 @@ pub data Drawn {
   lefts: List<Record> = [],
   rights: List<Record> = [],
   confirmed: List<Pair> = [],
-  photos_csv: Text = "camera,Side,identity,notes,sex,AGE,time\n",
-  distances_csv: Text = "km,from,to\n",
-  confirmed_csv: Text = "right,left\n",
+  photos_csv: Text,
+  distances_csv: Text,
+  confirmed_csv: Text,
 }
 
 pub fn draw(seed: u32) -> Drawn {
@@ -43,6 +43,9 @@ pub fn draw(seed: u32) -> Drawn {
     slack_ticks: [0, 0, 1, 2, 3][rng.below(5)],
     subadult_from,
     adult_from: subadult_from + 1 + rng.below(2),
+    photos_csv: header(["camera", "side", "identity", "notes", "sex", "age", "time"], edit rng),
+    distances_csv: header(["km", "from", "to"], edit rng),
+    confirmed_csv: header(["right", "left"], edit rng),
   }
 
   drawn.draw_distances(edit rng)
@@ -50,6 +53,21 @@ pub fn draw(seed: u32) -> Drawn {
   for _ in 0..rng.below(24) { drawn.draw_photograph(vagueness, edit rng) }
   for _ in 0..rng.below(3) { drawn.draw_confirmed(edit rng) }
   drawn
+}
+
+fn header(columns: [Text], edit rng: random.Rng) -> Text {
+  row = columns.map(column => respell(column, edit rng)).join(",")
+  blank_rows(edit rng) + "{row}\n" + blank_rows(edit rng)
+}
+
+// Rows that mean nothing, wherever they are in a file. Usually there are none.
+fn blank_rows(edit rng: random.Rng) -> Text {
+  var rows = ""
+  while rng.chance(0.15) {
+    rows += ["", " "][rng.below(2)] + ",".repeat(rng.below(9)) + "\n"
+  }
+
+  rows
 }
 
 fn Drawn.draw_distances(edit self, edit rng: random.Rng) {
@@ -63,6 +81,7 @@ fn Drawn.draw_distances(edit self, edit rng: random.Rng) {
         (from, to) = if rng.chance(0.5) { (a, b) } else { (b, a) }
         cell = "{km}" + ["", ".0", ".0009"][rng.below(3)]
         @distances_csv += "{cell},{respell(cameras[from], edit rng)},{cameras[to]}\n"
+        @distances_csv += blank_rows(edit rng)
       }
     }
   }
@@ -70,7 +89,7 @@ fn Drawn.draw_distances(edit self, edit rng: random.Rng) {
 
 // Adds a row for a new identity or a known one, unless it would contradict that one's other rows.
 fn Drawn.draw_photograph(edit self, vagueness: F64, edit rng: random.Rng) {
-  if rng.chance(0.1) { @photos_csv += ["\n", ",,,,,,\n"][rng.below(2)] }
+  @photos_csv += blank_rows(edit rng)
   shot = Shot {
     line: @photos_csv.count("\n") + 1,
     sex: if rng.chance(vagueness) { :unknown } else { [Sex.female, :male][rng.below(2)] },
@@ -112,6 +131,7 @@ fn Drawn.draw_confirmed(edit self, edit rng: random.Rng) {
   @confirmed.push_unique(pair)
   right = respell(@rights[pair.right].name, edit rng)
   @confirmed_csv += "{right},{respell(@lefts[pair.left].name, edit rng)}\n"
+  @confirmed_csv += blank_rows(edit rng)
 }
 
 fn respell(word: Str, edit rng: random.Rng) -> Text {
