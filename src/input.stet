@@ -176,7 +176,7 @@ fn for_each_row(sheet: Sheet, text: Str, handle: fn(Row) fails BadInput) {
   {
     // A named reader would refuse other columns that share a name, and short rows of commas.
     var reader = csv.reader(text, ',')
-    names = if reader.next() { reader.row.map(name => unicode.name_key(name)) } else { [] }
+    names = if next_row(edit reader) { reader.row.map(name => unicode.name_key(name)) } else { [] }
     positions = sheet.columns.map(column => {
       if names.count(name => name == column) > 1 {
         fail BadInput { sheet, line: reader.line, message: "two columns have the same name" }
@@ -189,9 +189,7 @@ fn for_each_row(sheet: Sheet, text: Str, handle: fn(Row) fails BadInput) {
       }
     })
 
-    while reader.next() {
-      // Spreadsheets often save rows that have nothing but commas.
-      if reader.row.all(cell => cell.is_blank()) { continue }
+    while next_row(edit reader) {
       if reader.row.size != names.size {
         message = "a row has a different number of cells than the header"
         fail BadInput { sheet, line: reader.line, message }
@@ -203,4 +201,13 @@ fn for_each_row(sheet: Sheet, text: Str, handle: fn(Row) fails BadInput) {
   } catch csv.ParseError(e) {
     fail BadInput { sheet, line: e.line, message: "{e.kind.message()}" }
   }
+}
+
+// Skips rows that have nothing but commas, which spreadsheets often save. Returns false at the end.
+fn next_row(edit reader: csv.Reader) -> Bool {
+  while reader.next() {
+    if not reader.row.all(cell => cell.is_blank()) { return true }
+  }
+
+  false
 }
