@@ -29,6 +29,16 @@ test "a sheet is read as a spreadsheet saves it" {
     == [(2, :female, :subadult), (4, :unknown, :unknown)]
 }
 
+test "two names that look the same are one identity" {
+  other = each("Old  Ram", "Old\u{a0}Ram", "Old Ram\u{200b}", "\u{feff}Old Ram")
+  survey = read("Old Ram,left,f,,2026-01-01 10:00,A\n{other},left,f,,2026-01-02 10:00,A")
+  expect survey.lefts.map(left => (left.name, left.photos.size)) == [("Old Ram", 2)]
+}
+
+test "a name that can't be seen is refused, as a blank one is" {
+  expect refusal("\u{200b},left,f,adult,2026-01-01 10:00,A").starts_with(`photos 2: "identity"`)
+}
+
 test "other columns may share a name, and a row of commas may have any length" {
   row = "L1,left,f,adult,2026-01-01 10:00,A"
   text = "identity,side,sex,age,time,camera,notes,Notes\n,,\n{row},a,b\n,,,,,,,,,,\n"
