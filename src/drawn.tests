@@ -56,7 +56,7 @@ pub fn draw(seed: u32) -> Drawn {
 }
 
 fn header(columns: [Text], edit rng: random.Rng) -> Text {
-  row = columns.map(column => respell(column, edit rng)).join(",")
+  row = columns.map(column => retype(column, edit rng)).join(",")
   blank_rows(edit rng) + "{row}\n" + blank_rows(edit rng)
 }
 
@@ -80,7 +80,7 @@ fn Drawn.draw_distances(edit self, edit rng: random.Rng) {
       for _ in 0..1 + rng.below(2) {
         (from, to) = if rng.chance(0.5) { (a, b) } else { (b, a) }
         cell = "{km}" + ["", ".0", ".0009"][rng.below(3)]
-        @distances_csv += "{cell},{respell(cameras[from], edit rng)},{cameras[to]}\n"
+        @distances_csv += "{cell},{retype(cameras[from], edit rng)},{cameras[to]}\n"
         @distances_csv += blank_rows(edit rng)
       }
     }
@@ -106,9 +106,9 @@ fn Drawn.draw_photograph(edit self, vagueness: F64, edit rng: random.Rng) {
     (@lefts + @rights).any(record => record.shots.any(other => other.camera == shot.camera))
   camera = cameras[shot.camera]
   cells: List<Text> = [
-    if is_camera_known { respell(camera, edit rng) } else { camera },
+    if is_camera_known { retype(camera, edit rng) } else { camera },
     respell(if rng.chance(0.5) { side.name } else { side.name[..1] }, edit rng),
-    if earlier.is_empty() { name } else { respell(name, edit rng) },
+    if earlier.is_empty() { name } else { retype(name, edit rng) },
     ["", "wet", "\"limping,\nand wet\""][rng.below(3)],
     if shot.sex == :unknown and rng.chance(0.5) { "" } else { respell(shot.sex.name, edit rng) },
     if shot.age == :unknown and rng.chance(0.5) { "" } else { respell(shot.age.name, edit rng) },
@@ -129,13 +129,27 @@ fn Drawn.draw_confirmed(edit self, edit rng: random.Rng) {
   pair = Pair { left: rng.below(@lefts.size), right: rng.below(@rights.size) }
   if @confirmed.any(own => (own.left == pair.left) != (own.right == pair.right)) { return }
   @confirmed.push_unique(pair)
-  right = respell(@rights[pair.right].name, edit rng)
-  @confirmed_csv += "{right},{respell(@lefts[pair.left].name, edit rng)}\n"
+  right = retype(@rights[pair.right].name, edit rng)
+  @confirmed_csv += "{right},{retype(@lefts[pair.left].name, edit rng)}\n"
   @confirmed_csv += blank_rows(edit rng)
 }
 
 fn respell(word: Str, edit rng: random.Rng) -> Text {
   [copy word, word.upper_ascii(), " {word.lower_ascii()} "][rng.below(3)]
+}
+
+const spaces: List<Text> = [" ", "  ", "\u{a0}", " \u{202f}", "\u{3000}"]
+const unseen: List<Text> = ["\u{ad}", "\u{200b}", "\u{200d}", "\u{2060}", "\u{fe0f}", "\u{feff}"]
+
+// Another way to type or paste a name, which a person would read as the same one.
+fn retype(name: Str, edit rng: random.Rng) -> Text {
+  var typed = ""
+  for letter in respell(name, edit rng).chars {
+    typed += if letter == ' ' { spaces[rng.below(spaces.size)] } else { "{letter}" }
+    if rng.chance(0.05) { typed += unseen[rng.below(unseen.size)] }
+  }
+
+  typed
 }
 
 pub fn Drawn.records(self, side: Side) -> [Record] {

@@ -35,6 +35,12 @@ test "two names that look the same are one identity" {
   expect survey.lefts.map(left => (left.name, left.photos.size)) == [("Old Ram", 2)]
 }
 
+test "two names that look different stay apart" {
+  other = each("OldRam", "Old-Ram", "Öld Ram")
+  survey = read("Old Ram,left,f,,2026-01-01 10:00,A\n{other},left,f,,2026-01-02 10:00,A")
+  expect survey.lefts.size == 2
+}
+
 test "a name that can't be seen is refused, as a blank one is" {
   expect refusal("\u{200b},left,f,adult,2026-01-01 10:00,A").starts_with(`photos 2: "identity"`)
 }
