@@ -32,9 +32,11 @@
 
 ## Other rules
 
-- Names of identities, cameras and columns ignore case and the spaces around them. The first
-  spelling is the one that's shown. Other columns, and rows with only commas, are ignored. A column
-  that's needed can't be given twice, and any other row has a cell for each column.
+- Names of identities, cameras and columns ignore case, the spaces around them, the kind and number
+  of spaces between their words, and characters that can't be seen. The first spelling is the one
+  that's shown.
+- Other columns, and rows with only commas, are ignored. A column that's needed can't be given
+  twice, and any other row has a cell for each column.
 - An option that's given twice is refused, so all the confirmed pairs go in one file, and all the
   distances in another.
 - A left and a right identity that share a name are unrelated unless they're confirmed.

@@ -52,15 +52,25 @@ fn check_consistent(survey: Survey, side: Side, identity: Identity) {
   }
 }
 
-// Things that people name, numbered in order of first mention. Case doesn't matter, so that a slip
-// of the shift key can't make one tiger into two.
+// What names are compared by. It leaves out case, extra spaces and characters that can't be seen,
+// so that a slip in typing or pasting can't make one tiger into two.
+fn name_key(name: Str) -> Text {
+  var visible = ""
+  for letter in name.chars {
+    if not unicode.is_default_ignorable(letter) { visible.push_char(letter) }
+  }
+
+  unicode.name_key(unicode.words(visible).join(" "))
+}
+
+// Things that people name, numbered in order of first mention.
 type Named<T> { numbers: Map<Text, Size> = Map(), items: List<T> = [] }
 
-fn Named.find(self, name: Str) -> Size? { @numbers.get(unicode.name_key(name)) }
+fn Named.find(self, name: Str) -> Size? { @numbers.get(name_key(name)) }
 
 fn Named.find_or_add(edit self, name: Str, take item: T) -> Size {
   if @find(name) is some(number) { return number }
-  @numbers[unicode.name_key(name)] = @items.size
+  @numbers[name_key(name)] = @items.size
   @items.push(item)
   @items.size - 1
 }
@@ -168,7 +178,7 @@ fn Row.parse<T>(self, column: Str, expected: Str, parser: fn(Str) -> T?) -> T {
 fn Row.name(self, column: Str) -> Text { @parse(column, "a printable name", parse_name) }
 
 fn parse_name(cell: Str) -> Text? {
-  if cell.is_empty() or cell.chars.any(c => c.is_unsafe_to_print()) { return none }
+  if name_key(cell).is_empty() or cell.chars.any(c => c.is_unsafe_to_print()) { return none }
   copy cell
 }
 
@@ -176,7 +186,7 @@ fn for_each_row(sheet: Sheet, text: Str, handle: fn(Row) fails BadInput) {
   {
     // A named reader would refuse other columns that share a name, and short rows of commas.
     var reader = csv.reader(text, ',')
-    names = if next_row(edit reader) { reader.row.map(name => unicode.name_key(name)) } else { [] }
+    names = if next_row(edit reader) { reader.row.map(name => name_key(name)) } else { [] }
     positions = sheet.columns.map(column => {
       if names.count(name => name == column) > 1 {
         fail BadInput { sheet, line: reader.line, message: "two columns have the same name" }
