@@ -82,3 +82,12 @@ test "a sweep that would take too long isn't planned" {
   expect Sweep.plan(group, in_turn(group), each(0, 100, 10_000)) is none
   expect Sweep.plan(group, in_turn(group), 100_000) is not none
 }
+
+test "many flanks and a few are counted, whichever side has the many" {
+  (lefts, rights) = each((2, 200), (200, 2))
+  [group] = groups.split(lefts, rights, model.pairs_where(lefts, rights, (_, _) => true))
+    else panic("they're all linked")
+  few_first = if lefts == 2 { in_turn(group) } else { in_turn(group).reversed() }
+  sweep = Sweep.plan(group, few_first, 1_000_000)
+  expect "{sweep?.ways_by_joins() else []}" == "[1, 400, 39800]"
+}
