@@ -91,3 +91,32 @@ test "many flanks and a few are counted, whichever side has the many" {
   sweep = Sweep.plan(group, few_first, 1_000_000)
   expect "{sweep?.ways_by_joins() else []}" == "[1, 400, 39800]"
 }
+
+test "swapping left and right changes neither the counts nor the effort they need" (seed: u32) {
+  var rng = random.new(seed)
+  (many, few, density) = (rng.between(1, 60), rng.between(1, 4), rng.float())
+  possible = model.pairs_where(many, few, (left, right) => {
+    left == 0 or right == 0 or rng.chance(density)
+  })
+
+  swapped = possible.map(pair => Pair { left: pair.right, right: pair.left })
+  [group] = groups.split(many, few, possible) else panic("they're all linked")
+  [mirror] = groups.split(few, many, swapped) else panic("they're all linked")
+
+  // Both sweeps visit the same flanks in the same order, with the few first.
+  order = in_turn(group).map(at => (at + many) % (many + few))
+  (sweep, mirrored) = (sweep_of(group, order), sweep_of(mirror, in_turn(mirror)))
+  expect sweep.ways_by_joins() == mirrored.ways_by_joins()
+  expect sweep.ways_by_pair().values() == mirrored.ways_by_pair().values()
+  expect least_effort(group, order) == least_effort(mirror, in_turn(mirror))
+}
+
+fn least_effort(group: Group, order: [Int]) -> Int {
+  var too_little = 0, enough = 1 << 24
+  while enough - too_little > 1 {
+    steps = (too_little + enough) / 2
+    if Sweep.plan(group, order, steps) is none { too_little = steps } else { enough = steps }
+  }
+
+  enough
+}
