@@ -14,6 +14,7 @@ import ./counting { count_ways }
 import ./groups { Group, left_of, right_of }
 import ./joining { Pair }
 import ./numbering { Numbering }
+import ./survey { Side }
 
 // In state `from`, the visitor joins one of `choices` free members of this kind, which leads to
 // `to`.
@@ -53,7 +54,10 @@ pub fn Sweep.plan(group: Group, order: [Int], max_steps: Int) -> Sweep? {
     }
   }
 
-  width = counters.width_for(upper_bound(group))
+  width = min(
+    counters.width_for(upper_bound(group, :left)),
+    counters.width_for(upper_bound(group, :right)),
+  )
 
   // Counting goes over each move about once for each member.
   var moves_left = max_steps / (steps_to_plan_a_move + order.size * width)
@@ -110,11 +114,12 @@ pub fn Sweep.plan(group: Group, order: [Int], max_steps: Int) -> Sweep? {
   Sweep { visits, width }
 }
 
-// Each left member has one partner or none, so there can't be more ways than this.
-fn upper_bound(group: Group) -> big.Nat {
+// Each member on this side has one partner or none, so there can't be more ways than this. The
+// side with fewer members may give a far lower bound, and narrower counters save effort.
+fn upper_bound(group: Group, side: Side) -> big.Nat {
   var bound = big.Nat.from_u64(1)
   for at, flank in group.members {
-    if flank.side == :left {
+    if flank.side == side {
       bound = bound.mul(big.Nat.from_u64(u64(group.partners[at].size + 1)))
     }
   }

@@ -43,6 +43,19 @@ expect_line '^Animals seen: 100 to 200$'
 expect_line '^ +100 +93,326,215,443,944,152,681,699,[0-9,]*,916,864(,000){8}$'
 expect_line '^ +199 +10,000$'
 
+# One flank could be any of 5,000 or none of them, whichever side it's on.
+for sides in 'left right' 'right left'; do
+  {
+    echo $header
+    echo "One,${sides% *},,,2026-01-01 00:00,A"
+    awk -v side="${sides#* }" 'BEGIN {
+      for (i = 0; i < 5000; i++) printf "T%d,%s,,,2026-01-01 00:00,A\n", i, side
+    }'
+  } > lopsided.csv
+  expect_exit 0 lopsided.csv
+  expect_line '^Count of ways: 5,001$'
+done
+
 # 500 cubs on each side, two years apart, make 500 groups and 2^500 ways.
 {
   echo $header
