@@ -8,16 +8,28 @@
   true pairings.
 - **Do different age classes rule a pairing out?** Only when no birth date fits both, because
   tigers grow. A subadult in January may be the adult of February, but not the other way round.
+- **Is a time with no seconds exact?** It's taken to be, unless `--clock-slack` is given. So two
+  cameras 8 m apart that both show 10:00 rule out a pairing as impossible travel, though it's very
+  likely one tiger. That can raise the lower bound. The alternative is a minute of slack by default.
+- **Can a tiger take a shortcut by way of a third camera?** Each distance is used as it's given. If
+  A to B is 50 km, though both are 1 km from C, then an hour from A to B is ruled out, with no
+  warning. The alternative is the shortest chain of distances, which would also fill any gaps.
 - **Must one error in the clocks suit all of a tiger's photographs?** It's only asked of two at a
-  time. With `--clock-slack`, a pairing stays possible if each of its journeys fits, even if they
-  couldn't all fit together. That never rules out a true pairing, but may lower the lower bound and
-  raise the counts. Doing better would take a search over the orders of the photographs.
+  time. With `--clock-slack 5m`, a left at A at 10:00 and 10:50 can be a right at B, 5 km away, at
+  10:25. Each journey fits, but the round trip doesn't. That never rules out a true pairing, but may
+  lower the lower bound and raise the counts. To do better, we need to know how the clocks go wrong.
+  If each photograph may be out by its own amount, it takes a search over their orders. If each
+  camera is out by a fixed amount, pairings that share no flank could rule each other out.
 - **What is "the most ambiguity"?** It's taken to be the number of ways left after the photograph's
   least helpful result. An average would treat the ways as equally likely, which they aren't.
 - **What if a confirmed pair breaks a rule?** It stays together, with a warning.
 - **What if a group is too large to count?** The spec sets no limit, but exact counting can take
   exponential time and memory. Such a group gets its exact bounds and no tally, and the exit code is
-  3. `--effort` raises the limit. Nothing is ever estimated.
+  3. `--effort` raises the limit. Nothing is ever estimated. No photograph is recommended then,
+  though the best one for the groups that were counted could be.
+- **Is `--pairings` for a spreadsheet, or for a program?** Only a cell that could run as a formula
+  is marked with a `'`. So a spreadsheet may round a count of more than 11 digits, and change a name
+  such as `007` or `3-4`. Marking those too would stop that, but programs would see the marks.
 
 ## Rules that must always hold
 

@@ -39,7 +39,9 @@ photographs clash:
 | travel | the cameras are too far apart for the time between them | `--speed 10` (km/h) |
 
 If the cameras' clocks may disagree, allow for it with `--clock-slack 5m`, say. One error in
-the clocks has to suit both the ages and the journey.
+the clocks has to suit both the ages and the journey. Without slack, 21:10 means 21:10:00 exactly,
+so allow at least `1m` if your times have no seconds. Give two cameras that face each other the
+same name.
 
 The exit code is 0 on success, 1 for a mistake in the records, 2 for a wrong option or a file that
 can't be read, 3 if a group was too tangled to count, and 4 if output was lost.
@@ -87,6 +89,8 @@ Each group's counts by pair are also checked to add up to the joins in its tally
 - The counts by pair in `--pairings`, and the ways and animals that each finding leaves, on which
   the recommendation rests. They're compared with a list of every way on small surveys, and the
   counts by pair with the proved tally on larger ones.
+- The order of the shortlist after its first photograph, and which reason is given when several are
+  true.
 - That the program finishes, that it counts a group within `--effort`, and that the groups are as
   small as they can be.
 - Reading the files and options, the warnings, and all that's printed. Random surveys go through the
