@@ -2,34 +2,9 @@
 
 ## Open questions about the spec
 
-- **How fast can a tiger travel, and how long does an age class last?** The spec gives no figures.
-  The defaults are 10 km/h, subadult from 365 days and adult from 730. They're options, and every
-  report repeats them. A biologist should confirm them, since a limit that's too tight rules out
-  true pairings.
-- **Do different age classes rule a pairing out?** Only when no birth date fits both, because
-  tigers grow. A subadult in January may be the adult of February, but not the other way round.
 - **Is a time with no seconds exact?** It's taken to be, unless `--clock-slack` is given. So two
   cameras 8 m apart that both show 10:00 rule out a pairing as impossible travel, though it's very
   likely one tiger. That can raise the lower bound. The alternative is a minute of slack by default.
-- **Can a tiger take a shortcut by way of a third camera?** Each distance is used as it's given. If
-  A to B is 50 km, though both are 1 km from C, then an hour from A to B is ruled out, with no
-  warning. The alternative is the shortest chain of distances, which would also fill any gaps.
-- **Must one error in the clocks suit all of a tiger's photographs?** It's only asked of two at a
-  time. With `--clock-slack 5m`, a left at A at 10:00 and 10:50 can be a right at B, 5 km away, at
-  10:25. Each journey fits, but the round trip doesn't. That never rules out a true pairing, but may
-  lower the lower bound and raise the counts. To do better, we need to know how the clocks go wrong.
-  If each photograph may be out by its own amount, it takes a search over their orders. If each
-  camera is out by a fixed amount, pairings that share no flank could rule each other out.
-- **What is "the most ambiguity"?** It's taken to be the number of ways left after the photograph's
-  least helpful result. An average would treat the ways as equally likely, which they aren't.
-- **What if a confirmed pair breaks a rule?** It stays together, with a warning.
-- **What if a group is too large to count?** The spec sets no limit, but exact counting can take
-  exponential time and memory. Such a group gets its exact bounds and no tally, and the exit code is
-  3. `--effort` raises the limit. Nothing is ever estimated. No photograph is recommended then,
-  though the best one for the groups that were counted could be.
-- **Is `--pairings` for a spreadsheet, or for a program?** Only a cell that could run as a formula
-  is marked with a `'`. So a spreadsheet may round a count of more than 11 digits, and change a name
-  such as `007` or `3-4`. Marking those too would stop that, but programs would see the marks.
 
 ## Rules that must always hold
 
@@ -44,6 +19,23 @@
 
 ## Other rules
 
+- By default a tiger travels at up to 10 km/h, and is subadult from 365 days and adult from 730.
+  These are options, and every report repeats them.
+- Different age classes rule a pairing out only when no birth date fits both. A subadult in January
+  may be the adult of February, but not the other way round.
+- Clock slack is judged two photographs at a time. With `--clock-slack 5m`, a left at A at 10:00 and
+  10:50 can be a right at B, 5 km away, at 10:25. Each journey fits, though the round trip doesn't.
+  That can only let too much through, which is the safe side.
+- Each distance is used as it's given, and none is worked out by way of a third camera. If A to B is
+  50 km, then an hour from A to B is ruled out, even if both are 1 km from C.
+- A photograph is measured by the number of ways left after its least helpful result. An average
+  would treat the ways as equally likely, which they aren't.
+- A confirmed pair that breaks a rule stays together, with a warning.
+- A group that's too large to count gets its exact bounds and no tally, and the exit code is 3.
+  `--effort` raises the limit. Nothing is ever estimated.
+- While any group is uncounted, no photograph is recommended.
+- The cells of `--pairings` are exact, and long counts and names such as `007` aren't marked for a
+  spreadsheet. Only a cell that could run as a formula is marked, with a `'`.
 - Names of identities, cameras and columns ignore case, the spaces around them, the kind and number
   of spaces between their words, and characters that can't be seen. The first spelling is the one
   that's shown.

@@ -17,7 +17,8 @@ These are counts of ways. They aren't probabilities, and they aren't a populatio
 
 That prints [this report](example/report.txt). Add `--pairings` to get
 [every pairing as CSV](example/pairings.csv) instead, with the reason for each exclusion. A possible
-pairing's row says how many of its group's ways join it.
+pairing's row says how many of its group's ways join it. In a spreadsheet, import the columns as
+text, or long counts and names such as `007` may be changed.
 
 | File | Columns | Each row is |
 |-|-|-|
@@ -28,6 +29,10 @@ pairing's row says how many of its group's ways join it.
 Sex is `female` or `male`, and age is `cub`, `subadult` or `adult`. Either may be `unknown` or
 blank. Times are all on one clock, with no zone. For a two-sided photograph, add a row for each
 flank, and confirm the pair. Two identities on the same side are taken to be different tigers.
+
+A distance must be the shortest that a tiger could walk between its two cameras, since one that's
+too long rules out true pairings. Each is used as it's given, and none is worked out by way of a
+third camera.
 
 A pairing is excluded if one of its flanks is confirmed with another, or if any two of its
 photographs clash:
