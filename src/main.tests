@@ -19,15 +19,25 @@ fn with_example(scene: fn()) {
   })
 }
 
+// Runs a test with the default slack, and again with none.
+fn either_slack() -> Str { each("", "--clock-slack 0s") }
+
 test "the example's report" with scenarios {
   with_example(() => {
     expect run_command(example) == CommandResult { stdout: example_report.utf8_lossy() }
   })
 }
 
+test "the example's report with no slack" with scenarios {
+  with_example(() => {
+    report = example_report.utf8_lossy()
+    expect run_command("{example} --clock-slack 0s") == CommandResult { stdout: report }
+  })
+}
+
 test "the example's pairings" with scenarios {
   with_example(() => {
-    expect run_command("{example} --pairings")
+    expect run_command("{example} --pairings {either_slack()}")
       == CommandResult { stdout: example_pairings.utf8_lossy() }
   })
 }
@@ -62,12 +72,12 @@ test "a drawn survey's report is the model's" (seed: u32) with scenarios {
 test "each assumption reaches the rules" with scenarios {
   with_example(() => {
     (options, row) = each(
-      ("--speed 23", "L1,R1,possible"),
-      ("--speed 22.9", "L1,R1,excluded"),
+      ("--speed 23 --clock-slack 0s", "L1,R1,possible"),
+      ("--speed 22.9 --clock-slack 0s", "L1,R1,excluded"),
       ("--clock-slack 39m", "L1,R1,possible"),
       ("--clock-slack 38m", "L1,R1,excluded"),
-      ("--adult-from 370", "L5,R5,excluded"),
-      ("--subadult-from 725", "L5,R5,excluded"),
+      ("--adult-from 370 {either_slack()}", "L5,R5,excluded"),
+      ("--subadult-from 725 {either_slack()}", "L5,R5,excluded"),
     )
     expect run_command("{example} --pairings {options}").stdout.contains(row)
   })
@@ -94,7 +104,7 @@ test "a journey that only the age classes rule out says so" with scenarios {
 test "a confirmed pair that breaks a rule stays together, with a warning" with scenarios {
   with_example(() => {
     write_file("confirmed.csv", "left,right\nL1,R4\n")
-    result = run_command("{example} --pairings")
+    result = run_command("{example} --pairings {either_slack()}")
     expect result.exit_code == 0 and result.stdout.contains("L1,R4,confirmed")
     expect result.stderr
       == "flanks: warning: left L1 and right R4 stay together as confirmed, "
@@ -104,7 +114,7 @@ test "a confirmed pair that breaks a rule stays together, with a warning" with s
 
 test "missing distances rule nothing out, with a warning" with scenarios {
   with_example(() => {
-    result = run_command("photos.csv --pairings")
+    result = run_command("photos.csv --pairings {either_slack()}")
     expect result.exit_code == 0 and not result.stdout.contains("travel")
     expect result.stderr
       == "flanks: warning: 6 pairs of cameras have no distance, "
@@ -114,20 +124,21 @@ test "missing distances rule nothing out, with a warning" with scenarios {
 
 test "a group that isn't counted still has its bounds and reasons" with scenarios {
   with_example(() => {
-    result = run_command("{example} --effort 0")
+    command = "{example} --effort 0 {either_slack()}"
+    result = run_command(command)
     expect result.exit_code == 3 and result.stdout.starts_with("Animals seen: 6 to 10\n")
     expect result.stdout.contains("Count of ways: not known")
     expect result.stdout.contains("Best two-sided photograph: not known")
     expect result.stdout.contains("Group 1: 3 to 6 animals, not counted")
     expect result.stderr == "flanks: a group is too tangled to count with --effort 0\n"
-    expect run_command("{example} --effort 0 --pairings").stdout.contains("impossible travel")
+    expect run_command("{command} --pairings").stdout.contains("impossible travel")
   })
 }
 
 test "no photographs means no animals" with scenarios {
   with_example(() => {
     write_file("none.csv", "identity,side,sex,age,time,camera\n")
-    result = run_command("none.csv")
+    result = run_command("none.csv {either_slack()}")
     expect result.exit_code == 0 and result.stdout.starts_with("Animals seen: exactly 0\n")
     expect result.stdout.contains("Best two-sided photograph: none is needed")
   })

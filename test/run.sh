@@ -6,12 +6,21 @@ expect_line() {
   grep -qE -- "$1" out || { echo "expected '$1', but got: $(head -c 600 out)"; exit 1; }
 }
 
-expect_exit() {
+run_once() {
   expected=$1
   shift
   code=0
   "$PROGRAM" "$@" > out 2> err || code=$?
   [ "$code" = "$expected" ] || { echo "$*: exit code $code, not $expected: $(cat err)"; exit 1; }
+}
+
+# Runs with no slack and then with the default. No survey here has a close call, so the two outputs
+# may differ only in the slack that they name.
+expect_exit() {
+  run_once "$@" --clock-slack 0s
+  sed 's/clocks within [^,]*//' out > exact
+  run_once "$@"
+  sed 's/clocks within [^,]*//' out | cmp - exact
 }
 
 header=identity,side,sex,age,time,camera
