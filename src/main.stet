@@ -12,14 +12,15 @@ import ./warnings
 
 // Counts the ways that left-flank and right-flank records could belong to the same tigers.
 data Options {
-  photos: cli.File,  // CSV with the columns identity, side, sex, age, time and camera
-  distances: cli.File?,  // CSV with the columns from, to and km
-  confirmed: cli.File?,  // CSV with the columns left and right
-  pairings: Bool,  // list every pairing as CSV, with the reason for each exclusion
+  photos: cli.File,         // CSV with the columns identity, side, sex, age, time and camera
+  distances: cli.File?,     // CSV with the columns from, to and km
+  confirmed: cli.File?,     // CSV with the columns left and right
+  pairings: Bool,           // list every pairing as CSV, with the reason for each exclusion
   speed: rules.Speed = 10,  // the fastest that a tiger travels between cameras, in km/h
-  clock_slack: rules.Slack = 0s,  // how far two cameras' clocks may disagree, such as 5m
+  // how far two cameras' clocks may disagree, such as 5m
+  clock_slack: rules.Slack = rules.default_clock_slack,
   subadult_from: rules.Days = 365,  // the age in days at which a cub becomes a subadult
-  adult_from: rules.Days = 730,  // the age in days at which a subadult becomes an adult
+  adult_from: rules.Days = 730,     // the age in days at which a subadult becomes an adult
   // billions of steps to spend on counting a group, before giving only its bounds
   effort: u32 = 10,
 } where subadult_from < adult_from, "--subadult-from must be below --adult-from"

@@ -1,5 +1,6 @@
 // These tests run the real main on a simulated machine.
 import server/scenarios { CommandResult, run_command, start_command, write_file }
+import ./close_calls
 import ./drawn
 import ./expected
 
@@ -83,10 +84,12 @@ test "each assumption reaches the rules" with scenarios {
   })
 }
 
+const photos_header = "identity,side,sex,age,time,camera\n"
+
 // The two texts are rows, without their headers.
 fn with_rows(photo_rows: Str, distance_rows: Str, scene: fn()) {
   scenarios.run(main, autostart: false, () => {
-    write_file("photos.csv", "identity,side,sex,age,time,camera\n{photo_rows}")
+    write_file("photos.csv", photos_header + photo_rows)
     write_file("distances.csv", "from,to,km\n{distance_rows}")
     scene()
   })
@@ -216,6 +219,34 @@ test "a distance is used as given, even if a third camera shows a shorter way" w
     excluded = "L1,R1,excluded,,,,impossible travel: 50 km in 1h0m0s "
       + "from Ford at 2026-01-04 10:00:00 (line 2) to Lake at 2026-01-04 11:00:00 (line 3)"
     expect_pairings(either_slack(), [excluded])
+  })
+}
+
+test "leaving off the seconds rules out nothing that exact times allow" (seed: u32) with scenarios {
+  survey = close_calls.draw(seed)
+  with_rows(survey.full_rows, survey.distance_rows, () => {
+    exact = run_command("{measured} --pairings --clock-slack 0s")
+    if exact.exit_code == 1 { return }  // An identity contradicts itself, so nothing is allowed.
+
+    write_file("photos.csv", photos_header + survey.cut_rows)
+    cut = run_command("{measured} --pairings")
+    expect exact.exit_code == 0 and cut.exit_code == 0
+    expect possible_pairings(cut).has_all(possible_pairings(exact))
+  })
+}
+
+fn possible_pairings(result: CommandResult) -> Set<Text> {
+  rows = result.stdout.lines().filter(row => row.contains(",possible,"))
+  Set.of(rows.map(row => copy row.cut_text(",possible,").0))
+}
+
+test "a run with no slack given is the same as one with 1m" (seed: u32) with scenarios {
+  survey = close_calls.draw(seed)
+  with_rows(each(survey.full_rows, survey.cut_rows), survey.distance_rows, () => {
+    write_file("confirmed.csv", "left,right\nL0,R0\n")
+    for command in [example, "{example} --pairings"] {
+      expect run_command(command) == run_command("{command} --clock-slack 1m")
+    }
   })
 }
 

@@ -15,6 +15,8 @@ pub type Speed = KmPerHour where it > 0, "must be above 0"
 pub type Days = u16 where it > 0, "must be above 0"
 pub type Slack = Duration where it >= 0s, "can't be negative"
 
+pub const default_clock_slack: Slack = 0s
+
 // What the rules take for granted. `clock_slack` is how far two recorded times may be out, taken
 // together.
 pub data Assumptions { speed: Speed, clock_slack: Slack, subadult_from: Days, adult_from: Days }
@@ -203,6 +205,33 @@ pub proof fn what_breaks_no_rule_could_be_one_tiger(
     min(gap - a.age.first_day(assumed) * micros_per_day, -b.age.first_day(assumed) * micros_per_day)
   tiger = Tiger { sex: if a.sex == :unknown { b.sex } else { a.sex }, born, a_time: gap, b_time: 0 }
   prove tiger.fits(a, b, distances, assumed)
+}
+
+// True if `written` is the same photograph, with its time either in full or cut short to the
+// minute.
+spec fn is_written_as(photo: Photo, written: Photo) -> Bool {
+  lost = photo.time.micros() - written.time.micros()
+  written == Photo { ..photo, time: written.time } and 0 <= lost < 60 * 1_000_000
+}
+
+// Two photographs that fit with no slack still fit with the default, if either loses its seconds.
+pub proof fn leaving_off_seconds_rules_nothing_out(
+  a: Photo,
+  b: Photo,
+  a_written: Photo,
+  b_written: Photo,
+  distances: Distances,
+  assumed: Assumptions,
+) {
+  require is_written_as(a, a_written), is_written_as(b, b_written)
+  require every rule: Rule {
+    not rule.is_broken_by(a, b, distances, Assumptions { ..assumed, clock_slack: 0s })
+  }
+
+  spec by_default = Assumptions { ..assumed, clock_slack: default_clock_slack }
+  claim every rule: Rule {
+    not rule.is_broken_by(a_written, b_written, distances, by_default)
+  }
 }
 
 // It makes no difference which photograph is of the left flank.
