@@ -2,9 +2,7 @@
 
 ## Open questions about the spec
 
-- **Is a time with no seconds exact?** It's taken to be, unless `--clock-slack` is given. So two
-  cameras 8 m apart that both show 10:00 rule out a pairing as impossible travel, though it's very
-  likely one tiger. That can raise the lower bound. The alternative is a minute of slack by default.
+None.
 
 ## Rules that must always hold
 
@@ -16,6 +14,8 @@
 4. The bounds and tallies are exact: each way is counted once, and nothing is rounded or sampled.
 5. No other two-sided photograph is sure to leave fewer ways than the one that's recommended.
 6. A share of the ways is shown as a count, and never as a chance or a population estimate.
+7. With no `--clock-slack`, leaving the seconds off the times never rules out a pairing that the
+   full times would allow with `--clock-slack 0s`.
 
 ## Other rules
 

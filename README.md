@@ -43,9 +43,11 @@ photographs clash:
 | age | no birth date fits both age classes at those times | `--subadult-from 365`, `--adult-from 730` (days) |
 | travel | the cameras are too far apart for the time between them | `--speed 10` (km/h) |
 
-If the cameras' clocks may disagree, allow for it with `--clock-slack 5m`, say. One error in
-the clocks has to suit both the ages and the journey. Without slack, 21:10 means 21:10:00 exactly,
-so allow at least `1m` if your times have no seconds. Give two cameras that face each other the
+The age and travel rules allow for the gap between two times being out by `--clock-slack`, which is
+one minute by default, whether or not the times have seconds. That covers times that are given only
+to the minute. A slack that you give replaces the minute, so `0s` takes every time as exact. If the
+cameras' clocks may be five minutes apart and your times have no seconds, give `6m`. One error in
+the clocks has to suit both the ages and the journey. Give two cameras that face each other the
 same name.
 
 The exit code is 0 on success, 1 for a mistake in the records, 2 for a wrong option or a file that
@@ -65,6 +67,8 @@ minutes and several GB. Judging the pairings of 50,000 photographs takes about t
 
 - Two photographs clash exactly when no tiger that keeps to the assumptions could be in both. That's
   about two photographs at a time, and not all of a tiger's at once (see NOTES.md).
+- Two photographs that don't clash with no slack don't clash with the default slack either, when the
+  seconds are left off one time or both. That the command uses this default is only tested.
 - Adding a distance changes no other distance.
 - Every pairing is judged exactly once. It's possible exactly when neither flank is confirmed and no
   two of its photographs clash. Every other pairing is confirmed, or is excluded for a reason that's

@@ -31,7 +31,7 @@ Pairings of 5 left and 6 right identities
   1 confirmed, 8 possible, 21 excluded.
   Excluded: 9 by sex, 1 by age, 2 by travel, 9 by a confirmed pair.
   Run with --pairings for the reason behind each exclusion.
-  Assumed: travel at up to 10 km/h, clocks within 0s, subadult from 365 days,
+  Assumed: travel at up to 10 km/h, clocks within 1m0s, subadult from 365 days,
   adult from 730 days.
 
 Group 1: 3 to 6 animals, 22 ways

@@ -31,7 +31,7 @@ test "the example's report" with scenarios {
 
 test "the example's report with no slack" with scenarios {
   with_example(() => {
-    report = example_report.utf8_lossy()
+    report = example_report.utf8_lossy().replace("clocks within 1m0s", "clocks within 0s")
     expect run_command("{example} --clock-slack 0s") == CommandResult { stdout: report }
   })
 }
@@ -75,6 +75,8 @@ test "each assumption reaches the rules" with scenarios {
     (options, row) = each(
       ("--speed 23 --clock-slack 0s", "L1,R1,possible"),
       ("--speed 22.9 --clock-slack 0s", "L1,R1,excluded"),
+      ("--speed 22.259", "L1,R1,possible"),
+      ("--speed 22.258", "L1,R1,excluded"),
       ("--clock-slack 39m", "L1,R1,possible"),
       ("--clock-slack 38m", "L1,R1,excluded"),
       ("--adult-from 370 {either_slack()}", "L5,R5,excluded"),
@@ -345,6 +347,12 @@ test "a second file of one kind is refused, so that the first is never left unre
     write_file("more.csv", header)
     expect run_command("{example} {option} more.csv")
       == CommandResult { exit_code: 2, stderr: "flanks: {option} was given twice (see --help)\n" }
+  })
+}
+
+test "the help gives the default slack" with scenarios {
+  with_example(() => {
+    expect run_command("--help").stdout.contains("may disagree, such as 5m (60s by default)\n")
   })
 }
 

@@ -15,7 +15,8 @@ pub type Speed = KmPerHour where it > 0, "must be above 0"
 pub type Days = u16 where it > 0, "must be above 0"
 pub type Slack = Duration where it >= 0s, "can't be negative"
 
-pub const default_clock_slack: Slack = 0s
+// Many sheets give times only to the minute, so the gap between two may be out by nearly this much.
+pub const default_clock_slack: Slack = 1m
 
 // What the rules take for granted. `clock_slack` is how far two recorded times may be out, taken
 // together.
@@ -207,8 +208,7 @@ pub proof fn what_breaks_no_rule_could_be_one_tiger(
   prove tiger.fits(a, b, distances, assumed)
 }
 
-// True if `written` is the same photograph, with its time either in full or cut short to the
-// minute.
+// True if `written` is the same photograph, with less than a minute cut off its time.
 spec fn is_written_as(photo: Photo, written: Photo) -> Bool {
   lost = photo.time.micros() - written.time.micros()
   written == Photo { ..photo, time: written.time } and 0 <= lost < 60 * 1_000_000
