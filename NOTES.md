@@ -16,6 +16,9 @@ None.
 6. A share of the ways is shown as a count, and never as a chance or a population estimate.
 7. With no `--clock-slack`, leaving the seconds off the times never rules out a pairing that the
    full times would allow with `--clock-slack 0s`.
+8. Whatever the photographs of a plan's settled flanks show, the gap is then no wider than the plan
+   says, and some result leaves exactly that gap.
+9. At each step of a plan, no camera that could have been chosen leaves a smaller gap.
 
 ## Other rules
 
@@ -58,3 +61,14 @@ None.
   In `--pairings`, a possible pairing of a group that wasn't counted has no group and no counts.
 - Photographs that are equally good are listed by group, then left before right, then as they come
   in the file. The report says how many tie for best.
+- A plan's gap is the one that's left if every settled flank's other side is not on record, since no
+  result leaves a wider one.
+- A camera settles its flanks all at once, so it may list both flanks of one pairing. It doesn't list
+  a flank whose pairings have all gone already.
+- "No other camera would help." is also said when the only ones that would are barred. It's never
+  said once N are chosen, so never with `--plan 0`.
+- A camera in `--sites` that has only distances has no photograph. It gets one warning, whether it's
+  fixed or barred, and is still refused if it's both. One whose photographs are all from before
+  `--since` gets no warning, and is listed if it's fixed.
+- `--since` goes by the times as they're written, with no clock slack.
+- A plan writes its numbers of pairings as the report does, with no commas.
