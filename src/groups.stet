@@ -3,10 +3,14 @@ import graph
 import ./counting
 import ./joining { Pair, joins_no_flank_twice }
 import ./matching
-import ./survey { Side }
+import ./survey { Identity, Side, Survey }
 
 // An identity, by its side and its position in that side's list.
 pub data Flank { side: Side, number: Size }
+
+pub fn Flank.identity(self, survey: Survey) -> read Identity {
+  if @side == :left { survey.lefts[@number] } else { survey.rights[@number] }
+}
 
 pub fn left_of(pair: Pair) -> Flank { Flank { side: :left, number: pair.left } }
 pub fn right_of(pair: Pair) -> Flank { Flank { side: :right, number: pair.right } }

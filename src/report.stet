@@ -2,14 +2,14 @@
 import big
 import time
 import unicode
-import unicode/wrapping
 import ./advice { Target }
 import ./analysis { Analysis, GroupResult }
 import ./groups { Flank }
 import ./joining { Pair }
 import ./rules { Rule }
-import ./survey { Identity, Side, Survey }
+import ./survey { Side, Survey }
 import ./tally { Tally }
+import ./wording { label, paragraph, span }
 
 const shortlist_size = 5
 
@@ -29,7 +29,7 @@ pub fn text(survey: Survey, found: Analysis) -> Text {
 }
 
 fn bounds(survey: Survey, found: Analysis) -> Text {
-  var out = "Animals seen: {span(found.fewest_animals, found.most_animals)}\n"
+  var out = wording.headline(found.fewest_animals, found.most_animals)
   joined = found.fullest.pairs[survey.confirmed.pairs.size..]
 
   if not joined.is_empty() {
@@ -69,7 +69,7 @@ fn next_photograph(survey: Survey, found: Analysis) -> Text {
   best = shortlist.first() else return "{heading} none is needed\n"
 
   flank = target_flank(found, best)
-  cameras = Set.of(identity(survey, flank).photos.map(photo => survey.cameras[photo.camera]))
+  cameras = Set.of(flank.identity(survey).photos.map(photo => survey.cameras[photo.camera]))
   ties = all.count(other => other.most_ways_left == best.most_ways_left) - 1
   var summary = "Seen at {cameras.keys().join(", ")}. Whatever its other flank is, the count of "
     + "ways falls to {number(best.most_ways_left)} or fewer."
@@ -168,22 +168,8 @@ fn pair_list(survey: Survey, pairs: [Pair]) -> Text {
 }
 
 fn side_list(survey: Survey, side: Side, flanks: [Flank]) -> Text {
-  names = flanks.filter(flank => flank.side == side).map(flank => identity(survey, flank).name)
+  names = flanks.filter(flank => flank.side == side).map(flank => flank.identity(survey).name)
   if names.is_empty() { "" } else { paragraph("{side}: {names.join(", ")}") }
 }
 
-fn identity(survey: Survey, flank: Flank) -> read Identity {
-  if flank.side == :left { survey.lefts[flank.number] } else { survey.rights[flank.number] }
-}
-
-fn label(survey: Survey, flank: Flank) -> Text { "{flank.side} {identity(survey, flank).name}" }
-
 fn number(count: big.Nat) -> Text { count.decimal().with_commas() }
-
-fn span(fewest: Int, most: Int) -> Text {
-  if fewest == most { "exactly {most}" } else { "{fewest} to {most}" }
-}
-
-fn paragraph(words: Str) -> Text {
-  wrapping.at_spaces(words, 78.0, word => F64(word.char_count())).map(row => "  {row}\n").join("")
-}

@@ -1,8 +1,24 @@
-// Puts the reason for an exclusion into words.
+// Words and layout that the outputs share, such as the reason for an exclusion.
 import time
+import unicode/wrapping
+import ./groups { Flank }
 import ./joining { Pair }
 import ./rules { Photo }
 import ./survey { Clash, Survey }
+
+pub fn headline(fewest_animals: Int, most_animals: Int) -> Text {
+  "Animals seen: {span(fewest_animals, most_animals)}\n"
+}
+
+pub fn span(fewest: Int, most: Int) -> Text {
+  if fewest == most { "exactly {most}" } else { "{fewest} to {most}" }
+}
+
+pub fn paragraph(words: Str) -> Text {
+  wrapping.at_spaces(words, 78.0, word => F64(word.char_count())).map(row => "  {row}\n").join("")
+}
+
+pub fn label(survey: Survey, flank: Flank) -> Text { "{flank.side} {flank.identity(survey).name}" }
 
 pub fn pair_names(survey: Survey, pair: Pair) -> Text {
   "left {survey.lefts[pair.left].name} and right {survey.rights[pair.right].name}"
