@@ -113,7 +113,7 @@ fn analyze_groups(records: Survey, possible: [Pair], max_steps: Int) -> List<Gro
   results
 }
 
-fn possible_pairs(verdicts: [(Pair, survey.Verdict)]) -> List<Pair> {
+pub fn possible_pairs(verdicts: [(Pair, survey.Verdict)]) -> List<Pair> {
   claim every pair: Pair { result.has(pair) == verdicts.has((pair, :possible)) }
 
   verdicts.filter_map(((pair, verdict)) => if verdict is :possible { pair } else { none })

@@ -1,0 +1,69 @@
+// Chooses which cameras to make two-sided, one at a time.
+//
+// The gap between the bounds is the most pairs that can be joined at once. Whatever a settled flank
+// turns out to be, its pairings go. If it has a partner, that one's pairings go too, so the gap is
+// widest when no settled flank has a partner on record. That's why a plan needs no tally.
+import ./analysis
+import ./groups { Flank, left_of, right_of }
+import ./joining { Pair }
+import ./matching
+import ./rules { Camera }
+import ./survey { Survey }
+
+// What's still in doubt: the gap between the bounds, and the number of pairings left.
+pub data Doubt { gap: Size, pairings: Size }
+
+// A camera, the flanks that it settles, and the most doubt that their photographs could leave.
+pub data Step { camera: Camera, settled: List<Flank>, after: Doubt }
+
+pub data Plan { fewest_animals: Int, most_animals: Int, before: Doubt, steps: List<Step> }
+
+// Chooses `count` cameras, or fewer if no other would settle anything.
+pub fn make(records: Survey, count: Int) -> Plan {
+  var open = analysis.possible_pairs(records.verdicts()), steps = List<Step>()
+  before = doubt_in(open)
+  seen = List.filled_by(records.cameras.size, camera => flanks_seen(records, camera))
+  while steps.size < count {
+    step = best_step(open, seen) else break
+    open = without(open, step.settled)
+    steps.push(step)
+  }
+
+  most_animals = records.lefts.size + records.rights.size - records.confirmed.pairs.size
+  Plan { fewest_animals: most_animals - before.gap, most_animals, before, steps }
+}
+
+fn flanks_seen(records: Survey, camera: Camera) -> List<Flank> {
+  groups.every_flank(records.lefts.size, records.rights.size)
+    .filter(flank => flank.identity(records).photos.any(photo => photo.camera == camera))
+}
+
+// `open` has the pairings left, and `seen` has each camera's flanks.
+fn best_step(open: [Pair], seen: [List<Flank>]) -> Step? {
+  in_doubt = flanks_of(open)
+  var best: Step? = none
+  for camera, flanks in seen {
+    settled = flanks.filter(flank => in_doubt.has(flank))
+    if settled.is_empty() { continue }
+    after = doubt_in(without(open, settled))
+    if best is some(rival) and not after.is_less_than(rival.after) { continue }
+    best = Step { camera, settled, after }
+  }
+
+  best
+}
+
+fn Doubt.is_less_than(self, other: Doubt) -> Bool {
+  (@gap, @pairings) < (other.gap, other.pairings)
+}
+
+fn doubt_in(open: [Pair]) -> Doubt {
+  Doubt { gap: matching.fullest(open).size, pairings: open.size }
+}
+
+fn flanks_of(pairs: [Pair]) -> Set<Flank> { Set.of(pairs.map(left_of) + pairs.map(right_of)) }
+
+fn without(pairs: [Pair], flanks: [Flank]) -> List<Pair> {
+  gone = Set.of(flanks)
+  pairs.filter(pair => not gone.has(left_of(pair)) and not gone.has(right_of(pair)))
+}

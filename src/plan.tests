@@ -1,0 +1,40 @@
+import ./model { random_survey }
+
+// What a way says that each of these flanks' photographs would show.
+fn result_in(way: [Pair], settled: [Flank]) -> List<Pair> {
+  way.filter(pair => settled.has(left_of(pair)) or settled.has(right_of(pair)))
+}
+
+// Tries every result, and measures the gap among the ways that it leaves.
+fn widest_gap(ways: [List<Pair>], settled: [Flank]) -> Int? {
+  ways
+    .group_by(way => result_in(way, settled))
+    .filter_map((_, alike) => {
+      joins = alike.map(way => way.size)
+      (try joins.max()) - (try joins.min())
+    })
+    .max()
+}
+
+test "a plan starts from the report's bounds" (seed: u32) {
+  (records, _) = random_survey(seed)
+  (plan, found) = (make(records, 0), analysis.analyze(records, 0))
+  expect plan.fewest_animals == found.fewest_animals and plan.most_animals == found.most_animals
+  expect plan.steps.is_empty()
+}
+
+test "each gap is the widest that any result leaves, and no camera leaves less" (seed: u32) {
+  (records, ways) = random_survey(seed)
+  var settled = List<Flank>()
+  for step in make(records, 4).steps {
+    for camera in 0..4 {
+      more = flanks_seen(records, camera)
+      expect widest_gap(ways, settled + more) is some(gap) and step.after.gap <= gap
+    }
+
+    settled.extend(step.settled)
+    expect step.after.gap == widest_gap(ways, settled)
+  }
+
+  expect widest_gap(ways, settled) == 0
+}
