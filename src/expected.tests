@@ -286,6 +286,61 @@ fn settled(survey: Drawn) -> Text {
   out
 }
 
+pub const plan_caution =
+  "This supposes that each settled flank is photographed from both sides, and it\n"
+    + "leaves out new tigers. It is not a forecast or a population estimate.\n"
+
+// The plan's words, without its layout.
+pub fn plan(survey: Drawn, count: Int) -> Text {
+  ways = model.every_way(possible(survey))
+  most = survey.lefts.size + survey.rights.size - survey.confirmed.size
+  (gap, pairings_left) = doubt_after(survey, [])
+  var out = "Animals seen: {span(ways, most)} Gap: {gap}. Possible pairings: {pairings_left}. "
+  var done = List<Flank>()
+  for number in 1..=count {
+    useful = cameras_in_file(survey).filter(camera => settled_by(survey, camera, done).size > 0)
+    best = useful.min_by(camera => doubt_after(survey, done + settled_by(survey, camera, done)))
+    camera = best else return words("{out} No other camera would help. {plan_caution}")
+    out += "{number}. {cameras[camera]} {take_step(survey, camera, edit done)} "
+  }
+
+  words(out + plan_caution)
+}
+
+fn take_step(survey: Drawn, camera: Int, edit done: List<Flank>) -> Text {
+  labels = settled_by(survey, camera, done).map(flank => flank.label(survey))
+  done.append(settled_by(survey, camera, done))
+  (gap, pairings_left) = doubt_after(survey, done)
+  "Settles {labels.join(", ")}. Gap: at most {gap}. Possible pairings: at most {pairings_left}."
+}
+
+fn cameras_in_file(survey: Drawn) -> List<Int> {
+  shots = (survey.lefts + survey.rights).flat_map(record => record.shots)
+  Set.of(shots.sorted_by(shot => shot.line).map(shot => shot.camera)).keys()
+}
+
+fn settled_by(survey: Drawn, camera: Int, done: [Flank]) -> List<Flank> {
+  rest = possible(survey).filter(pair => not done.any(flank => flank.is_in(pair)))
+  members(survey, rest).filter(flank => {
+    survey.records(flank.side)[flank.number].shots.any(shot => shot.camera == camera)
+  })
+}
+
+// Tries every result that these flanks' photographs could have. Returns the widest gap that any
+// leaves, and the most pairings.
+fn doubt_after(survey: Drawn, done: [Flank]) -> (Int, Int) {
+  results = model.every_way(possible(survey))
+    .group_by(way => way.filter(pair => done.any(flank => flank.is_in(pair))))
+  var gap = 0, pairings_left = 0
+  for shown, ways in results {
+    joins = ways.map(way => way.size).sorted()
+    gap = max(gap, joins[joins.size - 1] - joins[0])
+    pairings_left = max(pairings_left, Set.of(ways.flat_map(way => way)).size - shown.size)
+  }
+
+  (gap, pairings_left)
+}
+
 test "the drawn surveys reach every kind of verdict" {
   set_time_limit(120s)
   var text = ""

@@ -5,10 +5,14 @@ import system
 import ./analysis
 import ./input
 import ./listing
+import ./plan
+import ./plan_report
 import ./report
 import ./rules
 import ./survey { Survey }
 import ./warnings
+
+type CameraCount = Int where it >= 0, "can't be negative"
 
 // Counts the ways that left-flank and right-flank records could belong to the same tigers.
 data Options {
@@ -16,6 +20,7 @@ data Options {
   distances: cli.File?,     // CSV with the columns from, to and km
   confirmed: cli.File?,     // CSV with the columns left and right
   pairings: Bool,           // list every pairing as CSV, with the reason for each exclusion
+  plan: CameraCount?,       // in place of the report, choose up to N cameras to make two-sided
   speed: rules.Speed = 10,  // the fastest that a tiger travels between cameras, in km/h
   // how far two cameras' clocks may disagree, such as 5m
   clock_slack: rules.Slack = rules.default_clock_slack,
@@ -23,10 +28,13 @@ data Options {
   adult_from: rules.Days = 730,     // the age in days at which a subadult becomes an adult
   // billions of steps to spend on counting a group, before giving only its bounds
   effort: u32 = 10,
-} where subadult_from < adult_from, "--subadult-from must be below --adult-from"
+}
+  where subadult_from < adult_from, "--subadult-from must be below --adult-from",
+    plan is none or not pairings, "--plan can't be used with --pairings"
 
 Options is cli.Cli {
   photos as "PHOTOS",
+  plan as "--plan N",
   effort as "--effort N",
   speed as "--speed KMH",
   clock_slack as "--clock-slack TIME",
@@ -72,16 +80,23 @@ fn load(options: Options) -> Survey {
   }
 }
 
+fn print(output: Str) {
+  io.write_stdout(output) catch e {
+    fail Stopped { outcome: :lost_output, message: "the output is incomplete: {e}" }
+  }
+}
+
 fn run(options: Options) -> Outcome {
   survey = load(options)
   for warning in warnings.all(survey) { io.print_error("flanks: warning: {warning}") }
 
-  found = analysis.analyze(survey, Int(options.effort) * 1_000_000_000)
-  output = if options.pairings { listing.text(survey, found) } else { report.text(survey, found) }
-  io.write_stdout(output) catch e {
-    fail Stopped { outcome: :lost_output, message: "the output is incomplete: {e}" }
+  if options.plan is some(count) {
+    print(plan_report.text(survey, plan.make(survey, count)))
+    return :done
   }
 
+  found = analysis.analyze(survey, Int(options.effort) * 1_000_000_000)
+  print(if options.pairings { listing.text(survey, found) } else { report.text(survey, found) })
   if found.tally is none {
     fail Stopped {
       outcome: :not_counted,

@@ -9,6 +9,7 @@ const distances: [u8] = embed "../example/distances.csv"
 const confirmed: [u8] = embed "../example/confirmed.csv"
 const example_report: [u8] = embed "../example/report.txt"
 const example_pairings: [u8] = embed "../example/pairings.csv"
+const example_plan: [u8] = embed "../example/plan.txt"
 const example = "photos.csv --distances distances.csv --confirmed confirmed.csv"
 
 fn with_example(scene: fn()) {
@@ -365,8 +366,97 @@ test "assumptions that make no sense are refused" with scenarios {
 
 test "output that's lost is reported" with scenarios {
   with_example(() => {
-    process = start_command(example)
+    process = start_command(example + each("", " --plan 1"))
     process.close_output()
     expect process.wait_for_exit(1m) == 4
+  })
+}
+
+test "the example's plan, which needs no effort" with scenarios {
+  with_example(() => {
+    expect run_command("{example} --plan 9 {each("", "--effort 0")}")
+      == CommandResult { stdout: example_plan.utf8_lossy() }
+  })
+}
+
+// `lines` is all that comes before the caution. Returns the warnings.
+fn expect_plan(command: Str, lines: Str) -> Text {
+  result = run_command(command)
+  expect result.exit_code == 0 and result.stdout == "{lines}\n\n{expected.plan_caution}"
+  result.stderr
+}
+
+test "a plan goes by the gap, then the pairings left, then the file" with scenarios {
+  rows = """
+    L1,left,male,adult,2026-01-01 21:00,Lake
+    R1,right,male,adult,2026-01-02 21:00,Hill
+    L2,left,female,adult,2026-01-03 21:00,Ford
+    L3,left,female,adult,2026-01-04 21:00,Ford
+    L4,left,female,adult,2026-01-05 21:00,Ford
+    L5,left,female,adult,2026-01-06 21:00,Ridge
+    L6,left,female,adult,2026-01-07 21:00,Pool
+    R2,right,female,adult,2026-01-08 21:00,Gate
+    R3,right,female,adult,2026-01-09 21:00,Bank
+    """
+  lines = """
+    Animals seen: 6 to 9
+    Gap: 3. Possible pairings: 11.
+
+    1. Gate
+      Settles right R2.
+      Gap: at most 2. Possible pairings: at most 6.
+
+    2. Bank
+      Settles right R3.
+      Gap: at most 1. Possible pairings: at most 1.
+
+    3. Lake
+      Settles left L1.
+      Gap: at most 0. Possible pairings: at most 0.
+    """
+  with_rows(rows, "", () => { _ = expect_plan("photos.csv --plan 3", lines) })
+}
+
+test "a survey with no gap needs no camera" with scenarios {
+  rows = """
+    L1,left,female,adult,2026-01-04 21:10,Ford
+    R1,right,female,adult,2026-01-04 21:10,Ford
+    R2,right,female,adult,2026-01-09 02:00,Ford
+    """
+  lines = """
+    Animals seen: exactly 2
+    Gap: 0. Possible pairings: 0.
+
+    No other camera would help.
+    """
+  with_rows(rows, "", () => {
+    write_file("confirmed.csv", "left,right\nL1,R1\n")
+    expect expect_plan("photos.csv --confirmed confirmed.csv --plan 1", lines) == ""
+  })
+}
+
+test "a drawn survey's plan and warnings are the model's" (seed: u32, count: u8) with scenarios {
+  survey = drawn.draw(seed)
+  with_drawn(survey, () => {
+    result = run_command("{example} {survey.options()} --plan {count % 5}")
+    expect result.exit_code == 0
+    expect expected.words(result.stdout) == expected.plan(survey, count % 5)
+    expect expected.warnings(survey).has(result.stderr)
+  })
+}
+
+test "a wrong option for a plan is named" with scenarios {
+  with_example(() => {
+    (options, named) = each(
+      ("--plan 1 --pairings", "--pairings"),
+      ("--plan 0 --pairings", "--plan"),
+      ("--plan -1", "--plan"),
+      ("--plan 1.5", "--plan"),
+      ("--plan many", "--plan"),
+      ("--plan", "--plan"),
+      ("--plan 1 --plan 2", "--plan"),
+    )
+    result = run_command("{example} {options}")
+    expect result.exit_code == 2 and result.stdout.is_empty() and result.stderr.contains(named)
   })
 }

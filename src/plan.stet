@@ -16,7 +16,13 @@ pub data Doubt { gap: Size, pairings: Size }
 // A camera, the flanks that it settles, and the most doubt that their photographs could leave.
 pub data Step { camera: Camera, settled: List<Flank>, after: Doubt }
 
-pub data Plan { fewest_animals: Int, most_animals: Int, before: Doubt, steps: List<Step> }
+pub data Plan {
+  fewest_animals: Int,
+  most_animals: Int,
+  before: Doubt,
+  steps: List<Step>,
+  has_ended_early: Bool,  // with fewer cameras than were asked for
+}
 
 // Chooses `count` cameras, or fewer if no other would settle anything.
 pub fn make(records: Survey, count: Int) -> Plan {
@@ -30,7 +36,13 @@ pub fn make(records: Survey, count: Int) -> Plan {
   }
 
   most_animals = records.lefts.size + records.rights.size - records.confirmed.pairs.size
-  Plan { fewest_animals: most_animals - before.gap, most_animals, before, steps }
+  Plan {
+    fewest_animals: most_animals - before.gap,
+    most_animals,
+    before,
+    has_ended_early: steps.size < count,
+    steps,
+  }
 }
 
 fn flanks_seen(records: Survey, camera: Camera) -> List<Flank> {
