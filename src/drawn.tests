@@ -5,7 +5,7 @@
 import random
 import ./joining { Pair }
 import ./rules { AgeClass, Sex }
-import ./survey { Side }
+import ./survey { Side, Status }
 
 const ticks_per_day = 4
 const dates: List<Text> = ["2028-02-28", "2028-02-29", "2028-03-01"]
@@ -28,9 +28,11 @@ pub data Drawn {
   lefts: List<Record> = [],
   rights: List<Record> = [],
   confirmed: List<Pair> = [],
+  sites: Map<Int, Status> = Map(),
   photos_csv: Text,
   distances_csv: Text,
   confirmed_csv: Text,
+  sites_csv: Text = "",
 }
 
 pub fn draw(seed: u32) -> Drawn {
@@ -52,6 +54,7 @@ pub fn draw(seed: u32) -> Drawn {
   vagueness = 0.6 * rng.float()
   for _ in 0..rng.below(24) { drawn.draw_photograph(vagueness, edit rng) }
   for _ in 0..rng.below(3) { drawn.draw_confirmed(edit rng) }
+  drawn.draw_sites(edit rng)
   drawn
 }
 
@@ -132,6 +135,17 @@ fn Drawn.draw_confirmed(edit self, edit rng: random.Rng) {
   right = retype(@rights[pair.right].name, edit rng)
   @confirmed_csv += "{right},{retype(@lefts[pair.left].name, edit rng)}\n"
   @confirmed_csv += blank_rows(edit rng)
+}
+
+// A camera may be given twice, and may have no photograph.
+fn Drawn.draw_sites(edit self, edit rng: random.Rng) {
+  @sites_csv = header(["status", "notes", "camera"], edit rng)
+  for _ in 0..rng.below(4) {
+    camera = rng.below(cameras.size)
+    if not @sites.has(camera) { @sites[camera] = Status.all[rng.below(2)] }
+    @sites_csv += "{respell(@sites[camera].name, edit rng)},,{retype(cameras[camera], edit rng)}\n"
+    @sites_csv += blank_rows(edit rng)
+  }
 }
 
 fn respell(word: Str, edit rng: random.Rng) -> Text {

@@ -296,9 +296,17 @@ pub fn plan(survey: Drawn, count: Int) -> Text {
   most = survey.lefts.size + survey.rights.size - survey.confirmed.size
   (gap, pairings_left) = doubt_after(survey, [])
   var out = "Animals seen: {span(ways, most)} Gap: {gap}. Possible pairings: {pairings_left}. "
-  var done = List<Flank>()
-  for number in 1..=count {
-    useful = cameras_in_file(survey).filter(camera => settled_by(survey, camera, done).size > 0)
+  var done = List<Flank>(), number = 0
+  for camera, status in survey.sites {
+    if status == :barred or not cameras_in_file(survey).has(camera) { continue }
+    number += 1
+    out += "{number}. {cameras[camera]} (fixed) {take_step(survey, camera, edit done)} "
+  }
+
+  for _ in 0..count {
+    number += 1
+    useful = cameras_in_file(survey)
+      .filter(camera => not survey.sites.has(camera) and settled_by(survey, camera, done).size > 0)
     best = useful.min_by(camera => doubt_after(survey, done + settled_by(survey, camera, done)))
     camera = best else return words("{out} No other camera would help. {plan_caution}")
     out += "{number}. {cameras[camera]} {take_step(survey, camera, edit done)} "
@@ -311,7 +319,12 @@ fn take_step(survey: Drawn, camera: Int, edit done: List<Flank>) -> Text {
   labels = settled_by(survey, camera, done).map(flank => flank.label(survey))
   done.append(settled_by(survey, camera, done))
   (gap, pairings_left) = doubt_after(survey, done)
-  "Settles {labels.join(", ")}. Gap: at most {gap}. Possible pairings: at most {pairings_left}."
+  listed = if labels.size > 0 { labels.join(", ") } else { "nothing" }
+  "Settles {listed}. Gap: at most {gap}. Possible pairings: at most {pairings_left}."
+}
+
+pub fn skipped_sites(survey: Drawn) -> Int {
+  survey.sites.count((camera, _) => not cameras_in_file(survey).has(camera))
 }
 
 fn cameras_in_file(survey: Drawn) -> List<Int> {

@@ -1,21 +1,28 @@
-// Reads the staff's three CSV files into a survey, and refuses what can't be right.
+// Reads the staff's CSV files into a survey, and refuses what can't be right.
 import csv
 import time
 import unicode
 import ./joining { Joining, Pair }
-import ./rules { AgeClass, Assumptions, Distances, Kilometres, Photo, Sex }
-import ./survey { Identity, Side, Survey }
+import ./rules { AgeClass, Assumptions, Camera, Distances, Kilometres, Photo, Sex }
+import ./survey { Identity, Side, Status, Survey }
 import ./wording
 
 pub table Sheet | columns: List<Text> {
   photos        | ["identity", "side", "sex", "age", "time", "camera"]
   distances     | ["from", "to", "km"]
   confirmed     | ["left", "right"]
+  sites         | ["camera", "status"]
 }
 
 pub data BadInput { sheet: Sheet, line: Size, message: Text }
 
-pub fn read_survey(photos: Str, distances: Str?, confirmed: Str?, assumed: Assumptions) -> Survey {
+pub fn read_survey(
+  photos: Str,
+  distances: Str?,
+  confirmed: Str?,
+  assumed: Assumptions,
+  sites: Str? = none,
+) -> Survey {
   var draft = Draft {}
   for_each_row(:photos, photos, row => draft.add_photo(row))
   if distances is some(text) {
@@ -26,6 +33,8 @@ pub fn read_survey(photos: Str, distances: Str?, confirmed: Str?, assumed: Assum
     for_each_row(:confirmed, text, row => draft.add_confirmed(row))
   }
 
+  if sites is some(text) { for_each_row(:sites, text, row => draft.add_site(row)) }
+
   survey = Survey {
     lefts: draft.lefts.items,
     rights: draft.rights.items,
@@ -33,6 +42,7 @@ pub fn read_survey(photos: Str, distances: Str?, confirmed: Str?, assumed: Assum
     distances: draft.distances,
     confirmed: draft.confirmed,
     assumed,
+    sites: draft.sites,
   }
 
   for identity in survey.lefts { check_consistent(survey, :left, identity) }
@@ -81,6 +91,7 @@ type Draft {
   cameras: Named<Text> = Named {},
   distances: Distances = Distances.new(),
   confirmed: Joining = Joining.new(),
+  sites: Map<Camera, Status> = Map(),
 }
 
 fn Draft.camera(edit self, name: Str) -> Size { @cameras.find_or_add(name, name) }
@@ -124,6 +135,15 @@ fn Draft.add_confirmed(edit self, row: Row) {
     fail row.problem(
       "left {own_left} and right {own_right} are already confirmed, and a flank has one partner"
     )
+  }
+}
+
+fn Draft.add_site(edit self, row: Row) {
+  name = row.name("camera")
+  status = row.parse("status", "fixed or barred", cell => Status.from_name(cell.lower_ascii()))
+  camera = @camera(name)
+  if @sites.get_or_insert(camera, status) != status {
+    fail row.problem("{@cameras.items[camera]} can't be both fixed and barred")
   }
 }
 

@@ -21,6 +21,7 @@ data Options {
   confirmed: cli.File?,     // CSV with the columns left and right
   pairings: Bool,           // list every pairing as CSV, with the reason for each exclusion
   plan: CameraCount?,       // in place of the report, choose up to N cameras to make two-sided
+  sites: cli.File?,         // for --plan, CSV with the columns camera and status (fixed or barred)
   speed: rules.Speed = 10,  // the fastest that a tiger travels between cameras, in km/h
   // how far two cameras' clocks may disagree, such as 5m
   clock_slack: rules.Slack = rules.default_clock_slack,
@@ -30,7 +31,8 @@ data Options {
   effort: u32 = 10,
 }
   where subadult_from < adult_from, "--subadult-from must be below --adult-from",
-    plan is none or not pairings, "--plan can't be used with --pairings"
+    plan is none or not pairings, "--plan can't be used with --pairings",
+    plan is not none or sites is none, "--sites needs --plan"
 
 Options is cli.Cli {
   photos as "PHOTOS",
@@ -69,11 +71,13 @@ fn load(options: Options) -> Survey {
   photos = read(options.photos)
   distances = read_optional(options.distances)
   confirmed = read_optional(options.confirmed)
-  input.read_survey(photos, distances, confirmed, assumed) catch e {
+  sites = read_optional(options.sites)
+  input.read_survey(photos, distances, confirmed, assumed, sites) catch e {
     file = match e.sheet {
       :photos => options.photos
       :distances => options.distances else panic("the distances were read")
       :confirmed => options.confirmed else panic("the confirmed pairs were read")
+      :sites => options.sites else panic("the sites were read")
     }
 
     fail Stopped { outcome: :bad_records, message: "{file.text()}, line {e.line}: {e.message}" }

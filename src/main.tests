@@ -49,6 +49,7 @@ fn with_drawn(survey: drawn.Drawn, scene: fn()) {
     write_file("photos.csv", survey.photos_csv)
     write_file("distances.csv", survey.distances_csv)
     write_file("confirmed.csv", survey.confirmed_csv)
+    write_file("sites.csv", survey.sites_csv)
     scene()
   })
 }
@@ -337,8 +338,14 @@ test "a mistake in the photographs or the distances names that file" with scenar
 
 test "a missing file is never taken for an empty one" with scenarios {
   with_example(() => {
-    expect run_command(each("x", "photos.csv --distances x", "photos.csv --confirmed x"))
-      == CommandResult { exit_code: 2, stderr: "flanks: \"x\": no such file or folder\n" }
+    expect run_command(
+      each(
+        "x",
+        "photos.csv --distances x",
+        "photos.csv --confirmed x",
+        "photos.csv --plan 1 --sites x",
+      )
+    ) == CommandResult { exit_code: 2, stderr: "flanks: \"x\": no such file or folder\n" }
   })
 }
 
@@ -436,7 +443,7 @@ test "a survey with no gap needs no camera" with scenarios {
 }
 
 test "a drawn survey's plan and warnings are the model's" (seed: u32, count: u8) with scenarios {
-  survey = drawn.draw(seed)
+  survey = drawn.Drawn { ..drawn.draw(seed), sites: Map() }
   with_drawn(survey, () => {
     result = run_command("{example} {survey.options()} --plan {count % 5}")
     expect result.exit_code == 0
@@ -455,8 +462,102 @@ test "a wrong option for a plan is named" with scenarios {
       ("--plan many", "--plan"),
       ("--plan", "--plan"),
       ("--plan 1 --plan 2", "--plan"),
+      ("--sites sites.csv", "--sites"),
     )
     result = run_command("{example} {options}")
     expect result.exit_code == 2 and result.stdout.is_empty() and result.stderr.contains(named)
+  })
+}
+
+test "fixed cameras come first and aren't counted, and a barred one isn't chosen" with scenarios {
+  lines = """
+    Animals seen: 6 to 10
+    Gap: 4. Possible pairings: 8.
+
+    1. Ridge (fixed)
+      Settles left L1, right R3.
+      Gap: at most 3. Possible pairings: at most 5.
+
+    2. Ford
+      Settles right R2, right R5.
+      Gap: at most 1. Possible pairings: at most 2.
+    """
+  with_example(() => {
+    write_file("sites.csv", "camera,status\nLAKE,barred\nridge,Fixed\nMarsh,fixed\nRidge,fixed\n")
+    expect expect_plan("{example} --plan 1 --sites sites.csv", lines)
+      == "flanks: warning: the fixed camera Marsh has no photograph, so it's skipped\n"
+  })
+}
+
+test "a plan of 0 weighs the fixed cameras, even one that settles nothing" with scenarios {
+  rows = """
+    Machali daughter,left,female,adult,2026-01-01 21:00,Ford
+    Broken Tail,left,male,adult,2026-01-02 21:00,Ford
+    Collared queen,left,female,adult,2026-01-03 21:00,Ford
+    Stranger,right,,adult,2026-01-04 21:00,Ford
+    Old male of the gorge,right,male,adult,2026-01-05 21:00,Lake
+    Young mother,right,female,adult,2026-01-06 21:00,Ford
+    Newcomer,left,,adult,2026-01-07 21:00,Gate
+    """
+  lines = """
+    Animals seen: 4 to 7
+    Gap: 3. Possible pairings: 9.
+
+    1. Gate (fixed)
+      Settles left Newcomer.
+      Gap: at most 3. Possible pairings: at most 6.
+
+    2. Ford (fixed)
+      Settles left Machali daughter, left Broken Tail, left Collared queen, right
+      Stranger, right Young mother.
+      Gap: at most 0. Possible pairings: at most 0.
+
+    3. Lake (fixed)
+      Settles nothing.
+      Gap: at most 0. Possible pairings: at most 0.
+    """
+  with_rows(rows, "", () => {
+    write_file("sites.csv", "camera,status\nGate,fixed\nFord,fixed\nLake,fixed\n")
+    _ = expect_plan("photos.csv --plan 0 --sites sites.csv", lines)
+  })
+}
+
+const two_at_the_ford = """
+  L1,left,female,adult,2026-01-04 21:10,Ford
+  R1,right,female,adult,2026-01-09 02:00,Ford
+  """
+
+test "a camera that has only distances is skipped, with one warning" with scenarios {
+  status = each("fixed", "barred")
+  with_rows(two_at_the_ford, "Ford,Marsh,2", () => {
+    write_file("sites.csv", "camera,status\nMarsh,{status}\nMARSH,{status}\n")
+    lines = "Animals seen: 1 to 2\nGap: 1. Possible pairings: 1."
+    expect expect_plan("{measured} --plan 0 --sites sites.csv", lines)
+      == "flanks: warning: the {status} camera Marsh has no photograph, so it's skipped\n"
+  })
+}
+
+test "a mistake in the sites names its file and line" with scenarios {
+  (rows, problem) = each(
+    ("Ford,fixed\nford,barred", "line 3: Ford can't be both fixed and barred"),
+    ("Marsh,barred\n,\nmarsh,fixed", "line 4: Marsh can't be both fixed and barred"),
+    ("Marsh,open", `line 2: "status" should be fixed or barred, but it's "open"`),
+    ("Ford,", `line 2: "status" should be fixed or barred, but it's ""`),
+    (",fixed", `line 2: "camera" should be a printable name, but it's ""`),
+  )
+  with_rows(two_at_the_ford, "", () => {
+    write_file("sites.csv", "camera,status\n{rows}\n")
+    expect run_command("photos.csv --plan 1 --sites sites.csv")
+      == CommandResult { exit_code: 1, stderr: "flanks: sites.csv, {problem}\n" }
+  })
+}
+
+test "a drawn survey's plan with sites is the model's" (seed: u32, count: u8) with scenarios {
+  survey = drawn.draw(seed)
+  with_drawn(survey, () => {
+    result = run_command("{example} {survey.options()} --plan {count % 5} --sites sites.csv")
+    expect result.exit_code == 0
+    expect expected.words(result.stdout) == expected.plan(survey, count % 5)
+    expect result.stderr.count("has no photograph") == expected.skipped_sites(survey)
   })
 }

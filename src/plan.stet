@@ -24,13 +24,21 @@ pub data Plan {
   has_ended_early: Bool,  // with fewer cameras than were asked for
 }
 
-// Chooses `count` cameras, or fewer if no other would settle anything.
+// Takes the fixed cameras, and then chooses `count` more, or fewer if no other would settle
+// anything.
 pub fn make(records: Survey, count: Int) -> Plan {
   var open = analysis.possible_pairs(records.verdicts()), steps = List<Step>()
   before = doubt_in(open)
   seen = List.filled_by(records.cameras.size, camera => flanks_seen(records, camera))
-  while steps.size < count {
-    step = best_step(open, seen) else break
+  fixed = fixed_cameras(records)
+  for camera in fixed {
+    step = step_for(camera, seen[camera], open)
+    open = without(open, step.settled)
+    steps.push(step)
+  }
+
+  while steps.size - fixed.size < count {
+    step = best_step(records, seen, open) else break
     open = without(open, step.settled)
     steps.push(step)
   }
@@ -40,9 +48,14 @@ pub fn make(records: Survey, count: Int) -> Plan {
     fewest_animals: most_animals - before.gap,
     most_animals,
     before,
-    has_ended_early: steps.size < count,
+    has_ended_early: steps.size - fixed.size < count,
     steps,
   }
+}
+
+fn fixed_cameras(records: Survey) -> List<Camera> {
+  records.sites.keys()
+    .filter(camera => records.sites.get(camera) == :fixed and records.has_photo_from(camera))
 }
 
 fn flanks_seen(records: Survey, camera: Camera) -> List<Flank> {
@@ -50,19 +63,24 @@ fn flanks_seen(records: Survey, camera: Camera) -> List<Flank> {
     .filter(flank => flank.identity(records).photos.any(photo => photo.camera == camera))
 }
 
-// `open` has the pairings left, and `seen` has each camera's flanks.
-fn best_step(open: [Pair], seen: [List<Flank>]) -> Step? {
-  in_doubt = flanks_of(open)
+// `seen` has each camera's flanks, and `open` has the pairings left.
+fn best_step(records: Survey, seen: [List<Flank>], open: [Pair]) -> Step? {
   var best: Step? = none
   for camera, flanks in seen {
-    settled = flanks.filter(flank => in_doubt.has(flank))
-    if settled.is_empty() { continue }
-    after = doubt_in(without(open, settled))
-    if best is some(rival) and not after.is_less_than(rival.after) { continue }
-    best = Step { camera, settled, after }
+    if records.sites.get(camera) == :barred { continue }
+    step = step_for(camera, flanks, open)
+    if step.settled.is_empty() { continue }
+    if best is some(rival) and not step.after.is_less_than(rival.after) { continue }
+    best = step
   }
 
   best
+}
+
+fn step_for(camera: Camera, seen: [Flank], open: [Pair]) -> Step {
+  in_doubt = flanks_of(open)
+  settled = seen.filter(flank => in_doubt.has(flank))
+  Step { camera, after: doubt_in(without(open, settled)), settled }
 }
 
 fn Doubt.is_less_than(self, other: Doubt) -> Bool {

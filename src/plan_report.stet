@@ -21,7 +21,9 @@ pub fn text(survey: Survey, made: Plan) -> Text {
 }
 
 fn step_section(survey: Survey, step_number: Int, step: Step) -> Text {
-  "{step_number}. {survey.cameras[step.camera]}\n"
-    + paragraph("Settles {step.settled.map(flank => label(survey, flank)).join(", ")}.")
+  mark = if survey.sites.get(step.camera) == :fixed { " (fixed)" } else { "" }
+  labels = step.settled.map(flank => label(survey, flank))
+  "{step_number}. {survey.cameras[step.camera]}{mark}\n"
+    + paragraph("Settles {if labels.is_empty() { "nothing" } else { labels.join(", ") }}.")
     + paragraph("Gap: at most {step.after.gap}. Possible pairings: at most {step.after.pairings}.")
 }

@@ -1,12 +1,15 @@
 // Everything that the staff supplied, and what the rules make of each pairing.
 import ./counting
 import ./joining { Joining, Pair, joins_no_flank_twice }
-import ./rules { Assumptions, Distances, Photo, Rule }
+import ./rules { Assumptions, Camera, Distances, Photo, Rule }
 
 pub type Side = left | right
 
 // One flank's stripe pattern, and every photograph of it.
 pub data Identity { name: Text, photos: List<Photo> }
+
+// A camera that the staff have already decided to make two-sided, or one that can't be.
+pub type Status = fixed | barred
 
 pub data Survey {
   lefts: List<Identity>,
@@ -15,6 +18,13 @@ pub data Survey {
   distances: Distances,
   confirmed: Joining,
   assumed: Assumptions,
+  sites: Map<Camera, Status> = Map(),  // in the order of their file
+}
+
+// A camera may also be known just from the distances or the sites.
+pub fn Survey.has_photo_from(self, camera: Camera) -> Bool {
+  @lefts.any(left => left.photos.any(photo => photo.camera == camera))
+    or @rights.any(right => right.photos.any(photo => photo.camera == camera))
 }
 
 // Two photographs that can't show one tiger, and the rule that says so.

@@ -18,6 +18,11 @@ pub fn all(survey: Survey) -> List<Text> {
     found.push("{routes} no distance, so travel wasn't checked there, such as {example}")
   }
 
+  for camera, status in survey.sites {
+    if survey.has_photo_from(camera) { continue }
+    found.push("the {status} camera {survey.cameras[camera]} has no photograph, so it's skipped")
+  }
+
   found
 }
 
