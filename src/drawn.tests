@@ -8,7 +8,7 @@ import ./rules { AgeClass, Sex }
 import ./survey { Side, Status }
 
 const ticks_per_day = 4
-const dates: List<Text> = ["2028-02-28", "2028-02-29", "2028-03-01"]
+pub const dates: List<Text> = ["2028-02-28", "2028-02-29", "2028-03-01"]
 const names: List<Text> = ["Maya", "T1", "Old Ram", "Éla", "t2"]
 pub const cameras: List<Text> = ["Ford", "Salt Lick", "Gate", "Ridge"]
 
@@ -175,8 +175,10 @@ pub fn Drawn.options(self) -> Text {
     + "--subadult-from {@subadult_from} --adult-from {@adult_from}"
 }
 
+pub fn Shot.day(self) -> Int { @tick / ticks_per_day }
+
 pub fn Shot.time(self) -> Text {
-  "{dates[@tick / ticks_per_day]} {(@tick % ticks_per_day * 6).zero_pad(2)}:07:00"
+  "{dates[@day()]} {(@tick % ticks_per_day * 6).zero_pad(2)}:07:00"
 }
 
 pub fn sexes_fit(a: Shot, b: Shot) -> Bool {

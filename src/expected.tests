@@ -291,7 +291,7 @@ pub const plan_caution =
     + "leaves out new tigers. It is not a forecast or a population estimate.\n"
 
 // The plan's words, without its layout.
-pub fn plan(survey: Drawn, count: Int) -> Text {
+pub fn plan(survey: Drawn, count: Int, first_day: Int = 0) -> Text {
   ways = model.every_way(possible(survey))
   most = survey.lefts.size + survey.rights.size - survey.confirmed.size
   (gap, pairings_left) = doubt_after(survey, [])
@@ -300,24 +300,28 @@ pub fn plan(survey: Drawn, count: Int) -> Text {
   for camera, status in survey.sites {
     if status == :barred or not cameras_in_file(survey).has(camera) { continue }
     number += 1
-    out += "{number}. {cameras[camera]} (fixed) {take_step(survey, camera, edit done)} "
+    out += "{number}. {cameras[camera]} (fixed) {take_step(survey, camera, first_day, edit done)} "
   }
 
   for _ in 0..count {
     number += 1
-    useful = cameras_in_file(survey)
-      .filter(camera => not survey.sites.has(camera) and settled_by(survey, camera, done).size > 0)
-    best = useful.min_by(camera => doubt_after(survey, done + settled_by(survey, camera, done)))
+    useful = cameras_in_file(survey).filter(
+      camera => not survey.sites.has(camera)
+        and settled_by(survey, camera, first_day, done).size > 0
+    )
+    best = useful.min_by(
+      camera => doubt_after(survey, done + settled_by(survey, camera, first_day, done))
+    )
     camera = best else return words("{out} No other camera would help. {plan_caution}")
-    out += "{number}. {cameras[camera]} {take_step(survey, camera, edit done)} "
+    out += "{number}. {cameras[camera]} {take_step(survey, camera, first_day, edit done)} "
   }
 
   words(out + plan_caution)
 }
 
-fn take_step(survey: Drawn, camera: Int, edit done: List<Flank>) -> Text {
-  labels = settled_by(survey, camera, done).map(flank => flank.label(survey))
-  done.append(settled_by(survey, camera, done))
+fn take_step(survey: Drawn, camera: Int, first_day: Int, edit done: List<Flank>) -> Text {
+  labels = settled_by(survey, camera, first_day, done).map(flank => flank.label(survey))
+  done.append(settled_by(survey, camera, first_day, done))
   (gap, pairings_left) = doubt_after(survey, done)
   listed = if labels.size > 0 { labels.join(", ") } else { "nothing" }
   "Settles {listed}. Gap: at most {gap}. Possible pairings: at most {pairings_left}."
@@ -332,10 +336,11 @@ fn cameras_in_file(survey: Drawn) -> List<Int> {
   Set.of(shots.sorted_by(shot => shot.line).map(shot => shot.camera)).keys()
 }
 
-fn settled_by(survey: Drawn, camera: Int, done: [Flank]) -> List<Flank> {
+fn settled_by(survey: Drawn, camera: Int, first_day: Int, done: [Flank]) -> List<Flank> {
   rest = possible(survey).filter(pair => not done.any(flank => flank.is_in(pair)))
   members(survey, rest).filter(flank => {
-    survey.records(flank.side)[flank.number].shots.any(shot => shot.camera == camera)
+    survey.records(flank.side)[flank.number].shots
+      .any(shot => shot.camera == camera and shot.day() >= first_day)
   })
 }
 

@@ -2,6 +2,7 @@
 import cli
 import io
 import system
+import time
 import ./analysis
 import ./input
 import ./listing
@@ -16,12 +17,14 @@ type CameraCount = Int where it >= 0, "can't be negative"
 
 // Counts the ways that left-flank and right-flank records could belong to the same tigers.
 data Options {
-  photos: cli.File,         // CSV with the columns identity, side, sex, age, time and camera
-  distances: cli.File?,     // CSV with the columns from, to and km
-  confirmed: cli.File?,     // CSV with the columns left and right
-  pairings: Bool,           // list every pairing as CSV, with the reason for each exclusion
-  plan: CameraCount?,       // in place of the report, choose up to N cameras to make two-sided
-  sites: cli.File?,         // for --plan, CSV with the columns camera and status (fixed or barred)
+  photos: cli.File,      // CSV with the columns identity, side, sex, age, time and camera
+  distances: cli.File?,  // CSV with the columns from, to and km
+  confirmed: cli.File?,  // CSV with the columns left and right
+  pairings: Bool,        // list every pairing as CSV, with the reason for each exclusion
+  plan: CameraCount?,    // in place of the report, choose up to N cameras to make two-sided
+  sites: cli.File?,      // for --plan, CSV with the columns camera and status (fixed or barred)
+  // for --plan, settle only flanks photographed from this date, such as 2026-02-01
+  since: time.Date?,
   speed: rules.Speed = 10,  // the fastest that a tiger travels between cameras, in km/h
   // how far two cameras' clocks may disagree, such as 5m
   clock_slack: rules.Slack = rules.default_clock_slack,
@@ -32,11 +35,13 @@ data Options {
 }
   where subadult_from < adult_from, "--subadult-from must be below --adult-from",
     plan is none or not pairings, "--plan can't be used with --pairings",
-    plan is not none or sites is none, "--sites needs --plan"
+    plan is not none or sites is none, "--sites needs --plan",
+    plan is not none or since is none, "--since needs --plan"
 
 Options is cli.Cli {
   photos as "PHOTOS",
   plan as "--plan N",
+  since as "--since DATE",
   effort as "--effort N",
   speed as "--speed KMH",
   clock_slack as "--clock-slack TIME",
@@ -95,7 +100,8 @@ fn run(options: Options) -> Outcome {
   for warning in warnings.all(survey) { io.print_error("flanks: warning: {warning}") }
 
   if options.plan is some(count) {
-    print(plan_report.text(survey, plan.make(survey, count)))
+    made = plan.make(survey, count, options.since?.start_of_day())
+    print(plan_report.text(survey, made))
     return :done
   }
 

@@ -463,6 +463,10 @@ test "a wrong option for a plan is named" with scenarios {
       ("--plan", "--plan"),
       ("--plan 1 --plan 2", "--plan"),
       ("--sites sites.csv", "--sites"),
+      ("--since 2026-02-01", "--since"),
+      ("--plan 1 --since 2026-02-30", "--since"),
+      ("--plan 1 --since 1/2/2026", "--since"),
+      ("--plan 1 --since 2026-02-01T10:00", "--since"),
     )
     result = run_command("{example} {options}")
     expect result.exit_code == 2 and result.stdout.is_empty() and result.stderr.contains(named)
@@ -559,5 +563,56 @@ test "a drawn survey's plan with sites is the model's" (seed: u32, count: u8) wi
     expect result.exit_code == 0
     expect expected.words(result.stdout) == expected.plan(survey, count % 5)
     expect result.stderr.count("has no photograph") == expected.skipped_sites(survey)
+  })
+}
+
+const moved_on = """
+  L1,left,female,adult,2026-01-10 21:00,Ford
+  L2,left,male,adult,2026-01-31 23:59,Ford
+  R1,right,female,adult,2026-01-12 03:00,Ford
+  R2,right,male,adult,2026-01-20 03:00,Ford
+  L1,left,unknown,adult,2026-02-01 00:00,Lake
+  """
+
+test "a camera settles only what it has photographed since midnight on the date" with scenarios {
+  lines = """
+    Animals seen: 2 to 4
+    Gap: 2. Possible pairings: 2.
+
+    1. Lake
+      Settles left L1.
+      Gap: at most 1. Possible pairings: at most 1.
+
+    No other camera would help.
+    """
+  with_rows(moved_on, "", () => {
+    _ = expect_plan("photos.csv --plan 2 --since 2026-02-01", lines)
+  })
+}
+
+test "a fixed camera with only older photographs is listed, with no warning" with scenarios {
+  lines = """
+    Animals seen: 2 to 4
+    Gap: 2. Possible pairings: 2.
+
+    1. Ford (fixed)
+      Settles nothing.
+      Gap: at most 2. Possible pairings: at most 2.
+    """
+  with_rows(moved_on, "Ford,Lake,1", () => {
+    write_file("sites.csv", "camera,status\nFord,fixed\n")
+    expect expect_plan("{measured} --plan 0 --sites sites.csv --since 2026-02-01", lines) == ""
+  })
+}
+
+test "a drawn survey's plan since a date is the model's" (seed: u32, count: u8) with scenarios {
+  survey = drawn.draw(seed)
+  with_drawn(survey, () => {
+    for day, date in drawn.dates {
+      options = "--plan {count % 5} --sites sites.csv --since {date}"
+      result = run_command("{example} {survey.options()} {options}")
+      expect result.exit_code == 0
+      expect expected.words(result.stdout) == expected.plan(survey, count % 5, day)
+    }
   })
 }

@@ -7,7 +7,7 @@ import ./analysis
 import ./groups { Flank, left_of, right_of }
 import ./joining { Pair }
 import ./matching
-import ./rules { Camera }
+import ./rules { Camera, Photo }
 import ./survey { Survey }
 
 // What's still in doubt: the gap between the bounds, and the number of pairings left.
@@ -25,11 +25,11 @@ pub data Plan {
 }
 
 // Takes the fixed cameras, and then chooses `count` more, or fewer if no other would settle
-// anything.
-pub fn make(records: Survey, count: Int) -> Plan {
+// anything. A photograph from before `since` settles nothing.
+pub fn make(records: Survey, count: Int, since: Moment? = none) -> Plan {
   var open = analysis.possible_pairs(records.verdicts()), steps = List<Step>()
   before = doubt_in(open)
-  seen = List.filled_by(records.cameras.size, camera => flanks_seen(records, camera))
+  seen = List.filled_by(records.cameras.size, camera => flanks_seen(records, camera, since))
   fixed = fixed_cameras(records)
   for camera in fixed {
     step = step_for(camera, seen[camera], open)
@@ -58,9 +58,16 @@ fn fixed_cameras(records: Survey) -> List<Camera> {
     .filter(camera => records.sites.get(camera) == :fixed and records.has_photo_from(camera))
 }
 
-fn flanks_seen(records: Survey, camera: Camera) -> List<Flank> {
-  groups.every_flank(records.lefts.size, records.rights.size)
-    .filter(flank => flank.identity(records).photos.any(photo => photo.camera == camera))
+fn flanks_seen(records: Survey, camera: Camera, since: Moment?) -> List<Flank> {
+  groups.every_flank(records.lefts.size, records.rights.size).filter(
+    flank => flank.identity(records).photos
+      .any(photo => photo.camera == camera and is_recent(photo, since))
+  )
+}
+
+fn is_recent(photo: Photo, since: Moment?) -> Bool {
+  start = since else return true
+  photo.time >= start
 }
 
 // `seen` has each camera's flanks, and `open` has the pairings left.

@@ -28,7 +28,7 @@ test "each gap is the widest that any result leaves, and no camera leaves less" 
   var settled = List<Flank>()
   for step in make(records, 4).steps {
     for camera in 0..4 {
-      more = flanks_seen(records, camera)
+      more = flanks_seen(records, camera, none)
       expect widest_gap(ways, settled + more) is some(gap) and step.after.gap <= gap
     }
 
