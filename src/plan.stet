@@ -38,7 +38,8 @@ pub fn make(records: Survey, count: Int, since: Moment? = none) -> Plan {
   }
 
   while steps.size - fixed.size < count {
-    step = best_step(records, seen, open) else break
+    camera = best_camera(records, seen, open) else break
+    step = step_for(camera, seen[camera], open)
     open = without(open, step.settled)
     steps.push(step)
   }
@@ -71,21 +72,33 @@ fn is_recent(photo: Photo, since: Moment?) -> Bool {
 }
 
 // `seen` has each camera's flanks, and `open` has the pairings left.
-fn best_step(records: Survey, seen: [List<Flank>], open: [Pair]) -> Step? {
-  var best: Step? = none
+fn best_camera(records: Survey, seen: [List<Flank>], open: [Pair]) -> Camera? {
+  fullest = matching.fullest(open)
+
+  // Just the cameras that settle something leave less doubt than there is now.
+  var best: Camera? = none, least = Doubt { gap: fullest.size, pairings: open.size }
   for camera, flanks in seen {
     if records.sites.get(camera) == :barred { continue }
-    step = step_for(camera, flanks, open)
-    if step.settled.is_empty() { continue }
-    if best is some(rival) and not step.after.is_less_than(rival.after) { continue }
-    best = step
+    after = doubt_below(least, without(open, flanks), without(fullest, flanks)) else continue
+    (best, least) = (camera, after)
   }
 
   best
 }
 
+// The doubt in `open`, if it's less than `limit`. `way` is any way of joining `open`. If that's
+// nearly full, filling it up is quick, and usually shows that the gap is too wide.
+fn doubt_below(limit: Doubt, open: [Pair], way: [Pair]) -> Doubt? {
+  more = matching.fullest(without(open, flanks_of(way)))
+  at_least = Doubt { gap: way.size + more.size, pairings: open.size }
+  if not at_least.is_less_than(limit) { return none }
+
+  doubt = doubt_in(open)
+  if doubt.is_less_than(limit) { doubt } else { none }
+}
+
 fn step_for(camera: Camera, seen: [Flank], open: [Pair]) -> Step {
-  in_doubt = flanks_of(open)
+  in_doubt = Set.of(flanks_of(open))
   settled = seen.filter(flank => in_doubt.has(flank))
   Step { camera, after: doubt_in(without(open, settled)), settled }
 }
@@ -98,7 +111,7 @@ fn doubt_in(open: [Pair]) -> Doubt {
   Doubt { gap: matching.fullest(open).size, pairings: open.size }
 }
 
-fn flanks_of(pairs: [Pair]) -> Set<Flank> { Set.of(pairs.map(left_of) + pairs.map(right_of)) }
+fn flanks_of(pairs: [Pair]) -> List<Flank> { pairs.map(left_of) + pairs.map(right_of) }
 
 fn without(pairs: [Pair], flanks: [Flank]) -> List<Pair> {
   gone = Set.of(flanks)

@@ -1,3 +1,4 @@
+import random
 import ./model { random_survey }
 
 // What a way says that each of these flanks' photographs would show.
@@ -37,4 +38,18 @@ test "each gap is the widest that any result leaves, and no camera leaves less" 
   }
 
   expect widest_gap(ways, settled) == 0
+}
+
+test "on larger surveys, the best camera is the same as when all are weighed in full" (seed: u32) {
+  var rng = random.new(seed)
+  (records, _) = random_survey(seed)  // Only its sites are read, and it has none.
+  (lefts, rights, density) = (rng.below(20), rng.below(20), rng.float() * rng.float())
+  open = model.pairs_where(lefts, rights, (_, _) => rng.chance(density))
+  flanks = groups.every_flank(lefts, rights)
+  seen = List.filled_by(30, _ => flanks.filter(_ => rng.chance(0.1)))
+  plain = List
+    .filled_by(seen.size, camera => step_for(camera, seen[camera], open))
+    .filter(step => step.settled.size > 0)
+    .min_by(step => (step.after.gap, step.after.pairings))
+  expect best_camera(records, seen, open) == plain?.camera
 }

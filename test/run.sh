@@ -108,3 +108,25 @@ expect_line 'not a probability or a population estimate'
 expect_exit 3 mixed.csv --distances distances.csv --effort 1 --pairings
 expect_line '^L0,R0,possible,,,,$'
 expect_line '^Early,Early,possible,2,1,2,$'
+
+# A plan needs no count. With every pairing of one left flank gone, the gap is one less.
+expect_exit 0 mixed.csv --distances distances.csv --plan 500
+expect_line '^Animals seen: 101 to 202$'
+expect_line '^Gap: 101\. '
+expect_line '^  Gap: at most 100\. '
+expect_line '^  Gap: at most 0\. Possible pairings: at most 0\.$'
+expect_line '^No other camera would help\.$'
+
+# A plan of 20 at 400 cameras. Each sees one flank, so the pairings go as slowly as they can.
+{
+  echo $header
+  awk 'BEGIN { for (i = 0; i < 100; i++) for (p = 1; p <= 2; p++) {
+    printf "L%d,left,,,2026-01-0%d 00:00,A%d-%d\nR%d,right,,,2026-02-0%d 00:00,B%d-%d\n", i, p, i, p, i, p, i, p
+  } }'
+} > stations.csv
+started=$(date +%s)
+run_once 0 stations.csv --plan 20
+[ $(($(date +%s) - started)) -le 10 ] || { echo "a plan of 20 took over 10 seconds"; exit 1; }
+expect_line '^Gap: 100\. Possible pairings: 10000\.$'
+expect_line '^20\. A19-1$'
+expect_line '^  Gap: at most 80\. Possible pairings: at most 8000\.$'
