@@ -1,4 +1,5 @@
 import random
+import ./groups { left_of, right_of }
 import ./model { random_survey }
 
 // What a way says that each of these flanks' photographs would show.
