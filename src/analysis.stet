@@ -115,6 +115,7 @@ fn analyze_groups(records: Survey, possible: [Pair], max_steps: Int) -> List<Gro
 
 pub fn possible_pairs(verdicts: [(Pair, survey.Verdict)]) -> List<Pair> {
   claim every pair: Pair { result.has(pair) == verdicts.has((pair, :possible)) }
+  claim if verdicts.all_distinct(row => row.0) { counting.has_no_repeats(result) }
 
   verdicts.filter_map(((pair, verdict)) => if verdict is :possible { pair } else { none })
 }

@@ -1,7 +1,9 @@
 // Chooses which cameras to make two-sided, one at a time.
+part proofs/plan
+
 import ./analysis
-import ./doubt { Doubt, flanks_of, without }
-import ./groups { Flank }
+import ./doubt { Doubt, flanks_of, is_widest_gap, touches, untouched, without }
+import ./groups { Flank, left_of, right_of }
 import ./joining { Pair }
 import ./matching
 import ./rules { Camera, Photo }
@@ -18,24 +20,135 @@ pub data Plan {
   has_ended_early: Bool,  // with fewer cameras than were asked for
 }
 
+pub spec fn has_seen(records: Survey, camera: Camera, flank: Flank, since: Moment?) -> Bool {
+  identities = if flank.side == :left { records.lefts } else { records.rights }
+  flank.number < identities.size and any photo in identities[flank.number].photos {
+    photo.camera == camera and if since is some(start) { start <= photo.time }
+  }
+}
+
+// These are the flanks that the camera has seen, and that have a pairing in `open`.
+pub spec fn Step.settles_its_flanks(self, records: Survey, since: Moment?, open: [Pair]) -> Bool {
+  every flank: Flank {
+    @settled.has(flank)
+      == (has_seen(records, @camera, flank, since)
+        and any pair in open { flank == left_of(pair) or flank == right_of(pair) })
+  }
+}
+
+// This is what the camera does when `open` has the pairings left.
+pub spec fn Step.is_taken(self, records: Survey, since: Moment?, open: [Pair]) -> Bool {
+  @settles_its_flanks(records, since, open) and @after.is_of(untouched(open, @settled))
+}
+
+pub spec fn Step.may_be_chosen(self, records: Survey, since: Moment?, open: [Pair]) -> Bool {
+  @is_taken(records, since, open)
+    and @camera < records.cameras.size
+    and records.sites.get(@camera) != :barred
+    and @settled.size > 0
+}
+
+// Cameras are numbered as they come in the photographs file.
+pub spec fn Step.is_best(self, records: Survey, since: Moment?, open: [Pair]) -> Bool {
+  @may_be_chosen(records, since, open) and every other: Step {
+    if other.may_be_chosen(records, since, open) {
+      (@after.gap, @after.pairings, @camera)
+        <= (other.after.gap, other.after.pairings, other.camera)
+    }
+  }
+}
+
+pub spec fn settled_by(steps: [Step]) -> [Flank] {
+  last = steps.last() else return []
+  settled_by(steps[..steps.size - 1]) + last.settled
+}
+
+pub spec fn left_after(steps: [Step], possible: [Pair]) -> [Pair] {
+  claim result.size <= possible.size
+  claim every pair: Pair {
+    result.has(pair) == (possible.has(pair) and not touches(settled_by(steps), pair))
+  }
+
+  last = steps.last() else return possible
+  untouched(left_after(steps[..steps.size - 1], possible), last.settled)
+}
+
 // Takes the fixed cameras, and then chooses `count` more, or fewer if no other would settle
 // anything. A photograph from before `since` settles nothing.
 pub fn make(records: Survey, count: Int, since: Moment? = none) -> Plan {
+  require count >= 0
+
+  spec possible = analysis.possible_pairs(records.verdicts())
+  spec fixed_count = fixed_cameras(records).size
+  claim records.is_listed_by(possible)
+  claim result.before.is_of(possible) and is_widest_gap(result.before.gap, records, [])
+  claim result.most_animals == records.animals_in(records.confirmed.pairs)
+    and result.fewest_animals == result.most_animals - result.before.gap
+  claim every at, step in result.steps {
+    step.is_taken(records, since, left_after(result.steps[..at], possible))
+  }
+
+  // Each gap is for all the flanks settled so far, taken together.
+  claim every at, step in result.steps {
+    is_widest_gap(step.after.gap, records, settled_by(result.steps[..at + 1]))
+  }
+
+  // The fixed cameras come first, and each of the rest is the best there is.
+  claim fixed_cameras(records).is_prefix_of(result.steps.map(step => step.camera))
+  claim every at in fixed_count..result.steps.size {
+    result.steps[at].is_best(records, since, left_after(result.steps[..at], possible))
+  }
+
+  // It ends early only if no camera is left to choose.
+  claim result.steps.size <= fixed_count + count
+  claim result.has_ended_early == (result.steps.size < fixed_count + count)
+  claim every step: Step {
+    if result.has_ended_early {
+      not step.may_be_chosen(records, since, left_after(result.steps, possible))
+    }
+  }
+
   var open = analysis.possible_pairs(records.verdicts()), steps = List<Step>()
   before = Doubt.of(open)
   seen = List.filled_by(records.cameras.size, camera => flanks_seen(records, camera, since))
   fixed = fixed_cameras(records)
-  for camera in fixed {
-    step = step_for(camera, seen[camera], open)
+  while steps.size - fixed.size < count {
+    invariant open == left_after(steps, possible)
+    invariant steps.size <= fixed.size + count
+    invariant every at, step in steps {
+      step.is_taken(records, since, left_after(steps[..at], possible))
+    }
+
+    invariant every at, step in steps {
+      if at < fixed.size {
+        step.camera == fixed[at]
+      } else {
+        step.is_best(records, since, left_after(steps[..at], possible))
+      }
+    }
+
+    step = if fixed.get(steps.size) is some(camera) {
+      step_for(camera, seen[camera], open)
+    } else {
+      best_step(records, proof_only(since), seen, open) else break
+    }
+
     open = without(open, step.settled)
     steps.push(step)
   }
 
-  while steps.size - fixed.size < count {
-    camera = best_camera(records, seen, open) else break
-    step = step_for(camera, seen[camera], open)
-    open = without(open, step.settled)
-    steps.push(step)
+  proof doubt.the_pairings_left_give_the_gap(before, possible, records, [])
+  prove every at, step in steps {
+    is_widest_gap(step.after.gap, records, settled_by(steps[..at + 1]))
+  } by {
+    prove left_after(steps[..at + 1], possible)
+      == untouched(left_after(steps[..at], possible), step.settled)
+    doubt.the_pairings_left_give_the_gap(
+      step.after,
+      left_after(steps[..at + 1], possible),
+      records,
+      settled_by(steps[..at + 1]),
+    )
   }
 
   most_animals = records.lefts.size + records.rights.size - records.confirmed.pairs.size
@@ -54,6 +167,8 @@ fn fixed_cameras(records: Survey) -> List<Camera> {
 }
 
 fn flanks_seen(records: Survey, camera: Camera, since: Moment?) -> List<Flank> {
+  claim every flank: Flank { result.has(flank) == has_seen(records, camera, flank, since) }
+
   groups.every_flank(records.lefts.size, records.rights.size).filter(
     flank => flank.identity(records).photos
       .any(photo => photo.camera == camera and is_recent(photo, since))
@@ -65,22 +180,77 @@ fn is_recent(photo: Photo, since: Moment?) -> Bool {
   photo.time >= start
 }
 
+spec fn are_seen(seen: [List<Flank>], records: Survey, since: Moment?) -> Bool {
+  seen.size == records.cameras.size and every camera, flanks in seen {
+    every flank: Flank { flanks.has(flank) == has_seen(records, camera, flank, since) }
+  }
+}
+
 // `seen` has each camera's flanks, and `open` has the pairings left.
-fn best_camera(records: Survey, seen: [List<Flank>], open: [Pair]) -> Camera? {
+fn best_step(
+  records: Survey,
+  since: ProofOnly<Moment?>,
+  seen: [List<Flank>],
+  open: [Pair],
+) -> Step? {
+  proved require are_seen(seen, records, since)
+
+  claim if result is some(step) { step.is_best(records, since, open) }
+  claim every step: Step {
+    if result is none { not step.may_be_chosen(records, since, open) }
+  }
+
   fullest = matching.fullest(open)
 
   // Just the cameras that settle something leave less doubt than there is now.
-  var best: Camera? = none, least = Doubt { gap: fullest.size, pairings: open.size }
+  now = Doubt { gap: fullest.size, pairings: open.size }
+  var best: Camera? = none, least = now
   for camera, flanks in seen {
+    invariant if best is some(own) {
+      own < camera
+        and records.sites.get(own) != :barred
+        and least.is_of(untouched(open, seen[own]))
+        and least.is_less_than(now)
+    } else {
+      least == now
+    }
+
+    invariant every other: Step {
+      if other.may_be_chosen(records, since, open) and other.camera < camera {
+        best is some(own)
+          and (least.gap, least.pairings, own)
+            <= (other.after.gap, other.after.pairings, other.camera)
+      }
+    }
+
+    prove every other: Step {
+      if other.may_be_chosen(records, since, open) and other.camera == camera {
+        other.after.is_of(untouched(open, flanks)) and other.after.is_less_than(now)
+      }
+    } by {
+      what_a_step_leaves(other, records, since, seen, open, now)
+    }
+
     if records.sites.get(camera) == :barred { continue }
     after = Doubt.below(least, without(open, flanks), without(fullest, flanks)) else continue
     (best, least) = (camera, after)
   }
 
-  best
+  camera = try best
+  step = step_for(camera, seen[camera], open)
+  proof what_a_step_leaves(step, records, since, seen, open, now)
+  prove step.after == least
+  step
 }
 
 fn step_for(camera: Camera, seen: [Flank], open: [Pair]) -> Step {
+  claim result.camera == camera and result.after.is_of(untouched(open, result.settled))
+  claim every flank: Flank {
+    result.settled.has(flank)
+      == (seen.has(flank)
+        and any pair in open { flank == left_of(pair) or flank == right_of(pair) })
+  }
+
   in_doubt = Set.of(flanks_of(open))
   settled = seen.filter(flank => in_doubt.has(flank))
   Step { camera, after: Doubt.of(without(open, settled)), settled }

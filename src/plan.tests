@@ -1,5 +1,4 @@
 import random
-import ./groups { left_of, right_of }
 import ./model { random_survey }
 
 // What a way says that each of these flanks' photographs would show.
@@ -43,14 +42,29 @@ test "each gap is the widest that any result leaves, and no camera leaves less" 
 
 test "on larger surveys, the best camera is the same as when all are weighed in full" (seed: u32) {
   var rng = random.new(seed)
-  (records, _) = random_survey(seed)  // Only its sites are read, and it has none.
-  (lefts, rights, density) = (rng.below(20), rng.below(20), rng.float() * rng.float())
-  open = model.pairs_where(lefts, rights, (_, _) => rng.chance(density))
-  flanks = groups.every_flank(lefts, rights)
-  seen = List.filled_by(30, _ => flanks.filter(_ => rng.chance(0.1)))
+  (lefts, rights) = (random_identities(edit rng), random_identities(edit rng))
+  records = Survey { ..random_survey(seed).0, lefts, rights, cameras: List.filled(30, "") }
+  density = rng.float() * rng.float()
+  open = model.pairs_where(lefts.size, rights.size, (_, _) => rng.chance(density))
+  seen = List.filled_by(30, camera => flanks_seen(records, camera, none))
   plain = List
     .filled_by(seen.size, camera => step_for(camera, seen[camera], open))
     .filter(step => step.settled.size > 0)
     .min_by(step => (step.after.gap, step.after.pairings))
-  expect best_camera(records, seen, open) == plain?.camera
+  expect best_step(records, proof_only(none), seen, open) == plain
+}
+
+// Each is seen at about three of 30 cameras.
+fn random_identities(edit rng: random.Rng) -> List<survey.Identity> {
+  List.filled_by(rng.below(20), _ => {
+    all = List.filled_by(30, camera => Photo {
+      line: 2,
+      sex: :unknown,
+      age: :adult,
+      time: Moment.epoch(),
+      camera,
+    })
+
+    survey.Identity { name: "", photos: all.filter(_ => rng.chance(0.1)) }
+  })
 }
