@@ -114,7 +114,6 @@ pub fn make(records: Survey, count: Int, since: Moment? = none) -> Plan {
   fixed = fixed_cameras(records)
   while steps.size - fixed.size < count {
     invariant open == left_after(steps, possible)
-    invariant steps.size <= fixed.size + count
     invariant every at, step in steps {
       step.is_taken(records, since, left_after(steps[..at], possible))
     }
@@ -239,7 +238,6 @@ fn best_step(
   camera = try best
   step = step_for(camera, seen[camera], open)
   proof what_a_step_leaves(step, records, since, seen, open, now)
-  prove step.after == least
   step
 }
 

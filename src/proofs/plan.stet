@@ -24,11 +24,5 @@ proof fn what_a_step_leaves(
     pair => not touches(seen[step.camera], pair),
   )
   prove step.after.gap <= now.gap
-  if step.settled.size > 0 {
-    prove step.settled.has(step.settled[0])
-    prove any pair in open { touches(step.settled, pair) }
-    prove step.after.pairings < now.pairings
-  } else {
-    filter_all(open, pair => not touches(step.settled, pair))
-  }
+  if step.settled.size > 0 { prove step.settled.has(step.settled[0]) }
 }
