@@ -7,6 +7,7 @@ join the records, and reports:
 - the fewest and the most animals that were seen
 - how many ways give each number of animals, for the whole survey and group by group
 - the two-sided photograph that would remove the most ambiguity
+- or, with `--plan`, which stations should get a second camera
 
 These are counts of ways. They aren't probabilities, and they aren't a population estimate.
 
@@ -53,13 +54,55 @@ same name.
 The exit code is 0 on success, 1 for a mistake in the records, 2 for a wrong option or a file that
 can't be read, 3 if a group was too tangled to count, and 4 if output was lost.
 
+## Planning second cameras
+
+`--plan N` prints up to N cameras to make two-sided, in order, in place of the report. Add
+`--plan 9` to the command above to get [this plan](example/plan.txt):
+
+    Animals seen: 6 to 10
+    Gap: 4. Possible pairings: 8.
+
+    1. Ford
+      Settles left L1, right R2, right R5.
+      Gap: at most 2. Possible pairings: at most 3.
+
+    2. Lake
+      Settles left L2, right R1.
+      Gap: at most 0. Possible pairings: at most 0.
+
+    No other camera would help.
+
+    This supposes that each settled flank is photographed from both sides, and it
+    leaves out new tigers. It is not a forecast or a population estimate.
+
+The *gap* is the most animals seen minus the fewest. A camera *settles* each flank that it has
+photographed and that still has a possible pairing left, and then all that flank's pairings go. Each
+gap is the widest that any results could leave, for all the flanks settled so far. The next camera
+is the one that leaves the smallest gap, then the fewest pairings, then the first in the photographs
+file. One that settles nothing is never chosen.
+
+Choosing one camera at a time may miss the best set of N. And a tiger may not come back, in which
+case its flank isn't settled, and the gap may stay wider than the plan says.
+
+- `--sites FILE` has the columns `camera,status`. A `fixed` camera is one that you've already
+  decided on. These come first, in the file's order, and don't count toward N, so `--plan 0` weighs
+  your own plan. A `barred` camera is never chosen, but its photographs are still evidence. A camera
+  with no photograph is skipped, with a warning.
+- `--since 2026-02-01` is for tigers that have moved on. A camera, fixed or not, then settles a flank
+  only if it photographed it on or after that date. Older photographs still count for the
+  exclusions, the bounds and ties.
+
+Both need `--plan`, which can't be used with `--pairings`. A plan needs no count of the ways, so it
+doesn't depend on `--effort`, never exits with 3, and is just as exact for a tangled survey.
+
 ## Size
 
 Exact counting gets hard quickly as a group grows. On made-up surveys, groups of 30 unconfirmed
 identities a side took a few seconds at most, and so did most groups of 40. Exclusions with no
 pattern lower that to about 20. Past that, a group gets its exact bounds but no tally, and no
 photograph is recommended. `--effort 100` tries ten times harder than the default, and may take
-minutes and several GB. Judging the pairings of 50,000 photographs takes about ten seconds.
+minutes and several GB. Judging the pairings of 50,000 photographs takes about ten seconds. A plan
+of 20, for 100 identities a side at 400 cameras, takes about a second once the pairings are judged.
 
 ## What's proved, and what's tested
 
@@ -82,13 +125,20 @@ minutes and several GB. Judging the pairings of 50,000 photographs takes about t
 - If every group was counted, each photograph that could tell two ways apart is weighed, by the
   worst of all that it could show. Given the number of ways that each finding leaves, the first on
   the shortlist has the best worst case.
+- A plan's bounds and numbers of pairings are exact, and each camera settles just the flanks that it
+  should. Whatever the photographs of the flanks settled so far show, the gap is then no wider than
+  the plan says, and some result leaves exactly that gap.
+- After the fixed cameras, each camera in a plan isn't barred and settles something. No other such
+  camera leaves a smaller gap, or the same gap and fewer pairings, or ties and was read first. The
+  plan chooses no more than N, and fewer only if there's no such camera left.
 
-**Checked on every run.** The proofs of the groups, bounds and tallies rely on these checks, so a
-slip here would stop the program and not give a wrong number:
+**Checked on every run.** The proofs of the groups, bounds, tallies and plans rely on these checks,
+so a slip here would stop the program and not give a wrong number:
 
 - No possible pairing crosses between the groups that the graph library finds.
-- The pairs that it finds for the lower bound are possible, and join no flank twice. A set of as
-  many flanks touches every possible pairing, which shows that there can't be more.
+- The pairs that it finds for the lower bound, or for a plan's gap, are possible, and join no flank
+  twice. A set of as many flanks touches every possible pairing, which shows that there can't be
+  more.
 - The count visits each member of a group once, never outgrows its digits, and ends at the bound.
 
 Each group's counts by pair are also checked to add up to the joins in its tally.
@@ -106,3 +156,6 @@ Each group's counts by pair are also checked to add up to the joins in its tally
   whole command, and each word and number of the output is compared with a separate model's. They
   have every age class, several photographs of an identity, missing distances and varied
   assumptions. The report and the pairings are also compared when only some groups are counted.
+- Which cameras a plan takes as fixed, and in what order, that `--since` starts at midnight, and how
+  long a plan takes. The random surveys' plans, with sites and dates too, are compared with a model
+  that tries every result.
