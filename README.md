@@ -103,6 +103,7 @@ pattern lower that to about 20. Past that, a group gets its exact bounds but no 
 photograph is recommended. `--effort 100` tries ten times harder than the default, and may take
 minutes and several GB. Judging the pairings of 50,000 photographs takes about ten seconds. A plan
 of 20, for 100 identities a side at 400 cameras, takes about a second once the pairings are judged.
+For 500 a side at 2,000 cameras, it took a minute and a half.
 
 ## What's proved, and what's tested
 
