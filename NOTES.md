@@ -2,12 +2,18 @@
 
 ## Open questions about the spec
 
-None.
+- Should `--period` keep a flank that wasn't photographed in the period, if its confirmed partner
+  was? The ticket leaves out every identity with no photograph in the period, but confirmed pairs
+  must always stay together (rule 2). Leaving it out would free its partner to be joined to another
+  tiger. So for now it's kept, listed with its partner, and isn't among the identities left out.
+- If `--period` leaves out every identity, should a plan still list its fixed cameras? The ticket
+  says that one which saw only left-out identities is listed, but also that the output is then that
+  of a file with no photographs, which would skip it. For now it's listed.
 
 ## Rules that must always hold
 
 1. No left identity is ever joined to two right ones, nor a right one to two left ones.
-2. Confirmed pairs always stay together.
+2. Confirmed pairs always stay together. A period keeps both flanks, or leaves out both.
 3. Two records that could be one tiger are never ruled out, and every pairing that is ruled out
    comes with a true reason. Two photographs that couldn't be one tiger always rule their pairing
    out, unless it's confirmed.
@@ -19,6 +25,8 @@ None.
 8. Whatever the photographs of a plan's settled flanks show, the gap is then no wider than the plan
    says, and some result leaves exactly that gap.
 9. At each step of a plan, no camera that could have been chosen leaves a smaller gap.
+10. Every identity that was photographed in the period is counted.
+11. A kept identity's photographs from outside the period still rule pairings out.
 
 ## Other rules
 
@@ -69,6 +77,10 @@ None.
   said once N are chosen, so never with `--plan 0`.
 - A camera in `--sites` that has only distances has no photograph. It gets one warning, whether it's
   fixed or barred, and is still refused if it's both. One whose photographs are all from before
-  `--since` gets no warning, and is listed if it's fixed.
-- `--since` goes by the times as they're written, with no clock slack.
+  `--since`, or all of identities that `--period` leaves out, gets no warning, and is listed if it's
+  fixed.
+- `--since` and `--period` go by the times as they're written, with no clock slack.
 - A plan writes its numbers of pairings as the report does, with no commas.
+- With `--period`, spellings, line numbers and the order in lists and ties come from the whole file.
+- The warnings are about the whole files, so they're the same for every period, and may name an
+  identity that's left out.
