@@ -1,3 +1,6 @@
+import ./input
+import ./rules
+
 fn period_of(text: Str) -> Period { Period.read(text) else panic("it's a period") }
 
 test "a period is two dates that exist, in order" {
@@ -32,4 +35,40 @@ test "both days are included whole, and nothing else is" {
   midnight = period.first.start_of_day()
   expect period.has(midnight) and period.has(midnight + 24h - 1us)
   expect not period.has(midnight - 1us) and not period.has(midnight + 24h)
+}
+
+const running_file = """
+  identity,side,sex,age,time,camera
+  Gone,left,,,2026-01-05 10:00,Gate
+  Gone,right,,,2026-01-05 10:00,Gate
+  Before,right,,,2026-01-06 10:00,Ford
+  Back,left,,,2026-01-07 10:00,Ford
+  Around,left,,,2026-01-08 10:00,Ford
+  During,left,,,2026-02-09 10:00,Ford
+  During,right,,,2026-02-10 10:00,Ford
+  Back,left,,,2026-02-11 10:00,Ford
+  Around,left,,,2026-03-12 10:00,Ford
+  """
+
+fn february(confirmed_rows: Str) -> Survey {
+  assumed = rules.Assumptions { speed: 10, clock_slack: 1m, subadult_from: 365, adult_from: 730 }
+  whole = input.read_survey(running_file, none, "left,right\n{confirmed_rows}", assumed)
+  period_of("2026-02-01..2026-02-28").census(whole)
+}
+
+fn names(identities: [Identity]) -> Text { identities.map(identity => identity.name).join(" ") }
+
+test "a census keeps what was seen, in the file's order and with all its photographs" {
+  census = february("")
+  expect names(census.lefts) == "Back During" and names(census.rights) == "During"
+  expect census.lefts[0].photos.map(photo => photo.line) == [5, 9]
+  expect names(census.left_out) == "Gone Around Gone Before"
+  expect census.cameras[0] == "Gate" and census.has_photo_from(0)
+}
+
+test "a confirmed pair is kept if either flank was seen, and left out if neither was" {
+  census = february("Gone,Gone\nDuring,Before\nAround,During")
+  expect names(census.lefts) == "Back Around During" and names(census.rights) == "Before During"
+  expect census.confirmed.pairs == [Pair { left: 2, right: 0 }, Pair { left: 1, right: 1 }]
+  expect names(census.left_out) == "Gone Gone"
 }

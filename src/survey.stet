@@ -19,12 +19,14 @@ pub data Survey {
   confirmed: Joining,
   assumed: Assumptions,
   sites: Map<Camera, Status> = Map(),  // in the order of their file
+  left_out: List<Identity> = [],       // those of either side that a period doesn't count
 }
 
 // A camera may also be known just from the distances or the sites.
 pub fn Survey.has_photo_from(self, camera: Camera) -> Bool {
   @lefts.any(left => left.photos.any(photo => photo.camera == camera))
     or @rights.any(right => right.photos.any(photo => photo.camera == camera))
+    or @left_out.any(other => other.photos.any(photo => photo.camera == camera))
 }
 
 // Two photographs that can't show one tiger, and the rule that says so.
