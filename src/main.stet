@@ -6,12 +6,14 @@ import time
 import ./analysis
 import ./input
 import ./listing
+import ./period { Period }
 import ./plan
 import ./plan_report
 import ./report
 import ./rules
 import ./survey { Survey }
 import ./warnings
+import ./wording
 
 type CameraCount = Int where it >= 0, "can't be negative"
 
@@ -20,9 +22,11 @@ data Options {
   photos: cli.File,      // CSV with the columns identity, side, sex, age, time and camera
   distances: cli.File?,  // CSV with the columns from, to and km
   confirmed: cli.File?,  // CSV with the columns left and right
-  pairings: Bool,        // list every pairing as CSV, with the reason for each exclusion
-  plan: CameraCount?,    // in place of the report, choose up to N cameras to make two-sided
-  sites: cli.File?,      // for --plan, CSV with the columns camera and status (fixed or barred)
+  // count only the tigers seen on these days, such as 2026-02-01..2026-02-28
+  period: Period?,
+  pairings: Bool,      // list every pairing as CSV, with the reason for each exclusion
+  plan: CameraCount?,  // in place of the report, choose up to N cameras to make two-sided
+  sites: cli.File?,    // for --plan, CSV with the columns camera and status (fixed or barred)
   // for --plan, settle only flanks photographed from this date, such as 2026-02-01
   since: time.Date?,
   speed: rules.Speed = 10,  // the fastest that a tiger travels between cameras, in km/h
@@ -40,6 +44,7 @@ data Options {
 
 Options is cli.Cli {
   photos as "PHOTOS",
+  period as "--period FIRST..LAST",
   plan as "--plan N",
   since as "--since DATE",
   effort as "--effort N",
@@ -96,17 +101,27 @@ fn print(output: Str) {
 }
 
 fn run(options: Options) -> Outcome {
-  survey = load(options)
+  var survey = load(options), heading = ""
   for warning in warnings.all(survey) { io.print_error("flanks: warning: {warning}") }
+
+  if options.period is some(census_period) {
+    survey = census_period.census(survey)
+    heading = wording.period_line(census_period, survey)
+  }
 
   if options.plan is some(count) {
     made = plan.make(survey, count, options.since?.start_of_day())
-    print(plan_report.text(survey, made))
+    print(heading + plan_report.text(survey, made))
     return :done
   }
 
   found = analysis.analyze(survey, Int(options.effort) * 1_000_000_000)
-  print(if options.pairings { listing.text(survey, found) } else { report.text(survey, found) })
+  if options.pairings {
+    print(listing.text(survey, found))
+  } else {
+    print(heading + report.text(survey, found))
+  }
+
   if found.tally is none {
     fail Stopped {
       outcome: :not_counted,

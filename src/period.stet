@@ -34,7 +34,7 @@ pub fn Period.census(self, whole: Survey) -> Survey {
   lefts = @kept(whole.lefts, pairs.map(pair => pair.left))
   rights = @kept(whole.rights, pairs.map(pair => pair.right))
   Survey {
-    ..whole,
+    ..copy whole,
     lefts: lefts.map(at => whole.lefts[at]),
     rights: rights.map(at => whole.rights[at]),
     confirmed: renumbered(pairs, lefts, rights),

@@ -3,8 +3,13 @@ import time
 import unicode/wrapping
 import ./groups { Flank }
 import ./joining { Pair }
+import ./period { Period }
 import ./rules { Photo }
 import ./survey { Clash, Survey }
+
+pub fn period_line(counted: Period, census: Survey) -> Text {
+  "Period: {counted.first} to {counted.last}. Identities left out: {census.left_out.size}.\n"
+}
 
 pub fn headline(fewest_animals: Int, most_animals: Int) -> Text {
   "Animals seen: {span(fewest_animals, most_animals)}\n"
