@@ -27,6 +27,7 @@ pub data Drawn {
   km: Map<(Int, Int), Int> = Map(),  // in both directions
   lefts: List<Record> = [],
   rights: List<Record> = [],
+  left_out: List<Record> = [],  // by a period
   confirmed: List<Pair> = [],
   sites: Map<Int, Status> = Map(),
   photos_csv: Text,
@@ -168,6 +169,31 @@ fn retype(name: Str, edit rng: random.Rng) -> Text {
 
 pub fn Drawn.records(self, side: Side) -> [Record] {
   if side == :left { @lefts } else { @rights }
+}
+
+// Strikes out each tiger that has no photograph on these days, with both flanks if it's confirmed.
+pub fn Drawn.during(self, first_day: Int, last_day: Int) -> Drawn {
+  var rest = copy self
+  for side in Side.all {
+    for at, record in reverse @records(side) {
+      shots = record.shots
+        + @confirmed
+          .filter(pair => at == if side == :left { pair.left } else { pair.right })
+          .flat_map(pair => @lefts[pair.left].shots + @rights[pair.right].shots)
+      if not shots.any(shot => first_day <= shot.day() <= last_day) { rest.strike_out(side, at) }
+    }
+  }
+
+  rest
+}
+
+fn Drawn.strike_out(edit self, side: Side, at: Int) {
+  @left_out.push(if side == :left { @lefts.remove(at) } else { @rights.remove(at) })
+  @confirmed.retain(pair => at != if side == :left { pair.left } else { pair.right })
+  for edit pair in @confirmed {
+    if side == :left and pair.left > at { pair.left -= 1 }
+    if side == :right and pair.right > at { pair.right -= 1 }
+  }
 }
 
 pub fn Drawn.options(self) -> Text {

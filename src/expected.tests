@@ -332,7 +332,7 @@ pub fn skipped_sites(survey: Drawn) -> Int {
 }
 
 fn cameras_in_file(survey: Drawn) -> List<Int> {
-  shots = (survey.lefts + survey.rights).flat_map(record => record.shots)
+  shots = (survey.lefts + survey.rights + survey.left_out).flat_map(record => record.shots)
   Set.of(shots.sorted_by(shot => shot.line).map(shot => shot.camera)).keys()
 }
 

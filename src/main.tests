@@ -841,3 +841,37 @@ test "a wrong period is named" with scenarios {
     expect result.exit_code == 2 and result.stdout.is_empty() and result.stderr.contains("--period")
   })
 }
+
+// One of the six periods that the drawn dates allow. Returns the command, the first line that it
+// should print, and what's left of the survey.
+fn drawn_period(whole: drawn.Drawn, choice: u8) -> (Text, Text, drawn.Drawn) {
+  (first, last) = [(0, 0), (1, 1), (2, 2), (0, 1), (1, 2), (0, 2)][choice % 6]
+  (from, to, rest) = (drawn.dates[first], drawn.dates[last], whole.during(first, last))
+  heading = "Period: {from} to {to}. Identities left out: {rest.left_out.size}."
+  ("{example} {whole.options()} --period {from}..{to}", heading, rest)
+}
+
+test "a drawn period's report and pairings are the model's" (seed: u32, days: u8) with scenarios {
+  whole = drawn.draw(seed)
+  (command, heading, rest) = drawn_period(whole, days)
+  with_drawn(whole, () => {
+    result = run_command(command)
+    expect result.exit_code == 0 and expected.warnings(whole).has(result.stderr)
+    expect expected.words(result.stdout) == "{heading} {expected.report(rest, result.stdout)}"
+    expect run_command("{command} --pairings")
+      == CommandResult { stdout: expected.pairings(rest), stderr: result.stderr }
+  })
+}
+
+test "a drawn period's plan is the model's" (seed: u32, days: u8, count: u8) with scenarios {
+  whole = drawn.draw(seed)
+  (command, heading, rest) = drawn_period(whole, days)
+  with_drawn(whole, () => {
+    for day, since in ["", "--since {drawn.dates[1]}", "--since {drawn.dates[2]}"] {
+      result = run_command("{command} --plan {count % 5} --sites sites.csv {since}")
+      expect result.exit_code == 0
+      expect expected.words(result.stdout) == "{heading} {expected.plan(rest, count % 5, day)}"
+      expect result.stderr.count("has no photograph") == expected.skipped_sites(whole)
+    }
+  })
+}
