@@ -3,7 +3,6 @@ part proofs/period
 
 import time
 import ./joining { Joining, Pair }
-import ./rules { Rule }
 import ./survey { Identity, Survey }
 
 pub data Period { first: time.Date, last: time.Date } where first <= last
@@ -148,9 +147,7 @@ fn renumbered(pairs: [Pair], lefts: [Size], rights: [Size]) -> Joining {
   claim is_renumbering(result.pairs, pairs, lefts, rights)
 
   var joining = Joining.new()
-  for done, pair in pairs {
-    invariant is_renumbering(joining.pairs, pairs[..done], lefts, rights)
-
+  for pair in pairs {
     left = lefts.find(pair.left) else panic("both flanks are kept")
     right = rights.find(pair.right) else panic("both flanks are kept")
     joining.join(Pair { left, right }) catch _ { panic("confirmed pairs share no flank") }

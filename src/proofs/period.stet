@@ -8,8 +8,6 @@ proof fn a_pair_is_counted_whole(period: Period, whole: Survey, pair: Pair) {
   spec was_seen = period.saw(whole.lefts[pair.left]) or period.saw(whole.rights[pair.right])
   claim period.counts_left(whole, pair.left) == was_seen
   claim period.counts_right(whole, pair.right) == was_seen
-
-  prove every own in whole.confirmed.pairs { (own.left == pair.left) == (own.right == pair.right) }
 }
 
 // `pairs` has the confirmed pairs that are kept, and `lefts` and `rights` have the kept identities'
@@ -39,18 +37,4 @@ proof fn a_pairing_is_judged_alike(
 
   claim census.confirmed.pairs.has(pair) == whole.confirmed.pairs.has(original)
   claim census.allows(pair) == whole.allows(original)
-
-  prove every at, own in census.confirmed.pairs {
-    (own.left == pair.left) == (pairs[at].left == original.left)
-      and (own.right == pair.right) == (pairs[at].right == original.right)
-  }
-
-  prove every own in whole.confirmed.pairs {
-    if own.left == original.left or own.right == original.right { pairs.has(own) }
-  }
-
-  prove every rule: Rule {
-    census.obey(rule, census.lefts[pair.left], census.rights[pair.right])
-      == whole.obey(rule, whole.lefts[original.left], whole.rights[original.right])
-  }
 }
