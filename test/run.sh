@@ -130,3 +130,22 @@ run_once 0 stations.csv --plan 20
 expect_line '^Gap: 100\. Possible pairings: 10000\.$'
 expect_line '^20\. A19-1$'
 expect_line '^  Gap: at most 80\. Possible pairings: at most 8000\.$'
+
+# A running file of 50,000 photographs over 500 years, with 2,500 tigers confirmed. The period sees
+# ten identities a side, of which five are confirmed.
+{
+  echo $header
+  awk 'BEGIN { for (i = 0; i < 5000; i++) for (p = 1; p <= 5; p++) {
+    year = 2000 + int(i / 10)
+    printf "L%d,left,,,%d-01-0%d 00:00,A\nR%d,right,,,%d-02-0%d 00:00,A\n", i, year, p, i, year, p
+  } }'
+} > running.csv
+awk 'BEGIN { print "left,right"; for (i = 0; i < 5000; i += 2) printf "L%d,R%d\n", i, i }' > confirmed.csv
+expect_exit 0 running.csv --confirmed confirmed.csv --period 2026-01-05..2026-02-01
+expect_line '^Period: 2026-01-05 to 2026-02-01\. Identities left out: 9980\.$'
+expect_line '^Animals seen: 10 to 15$'
+expect_line '^Count of ways: 1,546$'
+expect_exit 0 running.csv --confirmed confirmed.csv --period 2026-01-05..2026-02-01 --pairings
+[ "$(wc -l < out)" -eq 101 ]
+expect_exit 0 running.csv --confirmed confirmed.csv --period 2026-01-05..2026-02-01 --plan 1
+expect_line '^Gap: 5\. Possible pairings: 25\.$'
