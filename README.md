@@ -54,6 +54,27 @@ same name.
 The exit code is 0 on success, 1 for a mistake in the records, 2 for a wrong option or a file that
 can't be read, 3 if a group was too tangled to count, and 4 if output was lost.
 
+## Counting a census period
+
+`--period FIRST..LAST` counts only the tigers that were photographed on those days, so one running
+file can serve for every period. Add `--period 2026-01-15..2026-01-31` to the command above, and the
+report begins:
+
+    Period: 2026-01-15 to 2026-01-31. Identities left out: 7.
+    Animals seen: 2 to 4
+
+Both days are included whole, by the times as they're written, with no clock slack. The option also
+works with `--plan`, which begins with the same line, and with `--pairings`, which doesn't.
+
+- An identity with no photograph in the period is left out: it isn't counted, listed or paired.
+  "Not on record" then covers left-out identities too.
+- A confirmed pair is one tiger, so both flanks are kept if either was photographed in the period.
+- An identity that's kept has all its photographs, whatever their dates. They still rule pairings
+  out, and a plan's cameras still settle it by them, unless they're from before `--since`.
+- The files are read and checked whole, so the mistakes and warnings are the same for every period.
+  The other files may name identities that are left out. A fixed camera that saw only those is still
+  listed, and settles nothing.
+
 ## Planning second cameras
 
 `--plan N` prints up to N cameras to make two-sided, in order, in place of the report. Add
@@ -114,6 +135,10 @@ For 500 a side at 2,000 cameras, it took a minute and a half.
 - Two photographs that don't clash with no slack don't clash with the default slack either, when the
   seconds are left off one time or both. That the command uses this default is only tested.
 - Adding a distance changes no other distance.
+- A period keeps just the identities that were photographed on its days, and their confirmed
+  partners, each once, in order and with all its photographs. It never splits a confirmed pair, and
+  each pairing that's left is confirmed, possible or excluded just as it is without the period. With
+  `--period`, the rest of this list is about the identities that are kept.
 - Every pairing is judged exactly once. It's possible exactly when neither flank is confirmed and no
   two of its photographs clash. Every other pairing is confirmed, or is excluded for a reason that's
   true.
@@ -160,3 +185,6 @@ Each group's counts by pair are also checked to add up to the joins in its tally
 - Which cameras a plan takes as fixed, and in what order, that `--since` starts at midnight, and how
   long a plan takes. The random surveys' plans, with sites and dates too, are compared with a model
   that tries every result.
+- Reading `--period`, that the command applies it, the number of identities left out, and that a
+  period leaves a plan's cameras as they were. The random surveys' reports, pairings and plans are
+  also compared with the model's for drawn periods.
