@@ -128,63 +128,63 @@ For 500 a side at 2,000 cameras, it took a minute and a half.
 
 ## What's proved, and what's tested
 
-**Proved,** for the records as they were read:
+A *way* is one choice of which flanks to join. It keeps every confirmed pair, adds only possible
+pairings, and joins no flank twice.
 
-- Two photographs clash exactly when no tiger that keeps to the assumptions could be in both. That's
-  about two photographs at a time, and not all of a tiger's at once (see NOTES.md).
-- Two photographs that don't clash with no slack don't clash with the default slack either, when the
-  seconds are left off one time or both. That the command uses this default is only tested.
+**Proved.** These start from the records once they've been read, and end at the answers before
+they're printed. With `--period`, the pairings, counts and plans are those of the identities kept.
+
+- Two photographs clash exactly when no tiger could be in both, given the speed, ages and clock
+  slack. They're judged two at a time, so a pairing may be called possible though no tiger could be
+  in all its photographs (see NOTES.md).
+- With a minute of slack, leaving the seconds off the times never makes two photographs clash if
+  their exact times fit with no slack.
 - Adding a distance changes no other distance.
 - A period keeps just the identities that were photographed on its days, and their confirmed
-  partners, each once, in order and with all its photographs. It never splits a confirmed pair, and
-  each pairing that's left is confirmed, possible or excluded just as it is without the period. With
-  `--period`, the rest of this list is about the identities that are kept.
+  partners. Each is kept once, in order and with all its photographs.
+- A period never splits a confirmed pair, or changes whether two identities that it keeps are
+  confirmed, possible or excluded.
 - Every pairing is judged exactly once. It's possible exactly when neither flank is confirmed and no
-  two of its photographs clash. Every other pairing is confirmed, or is excluded for a reason that's
-  true.
-- The groups hold just the possible pairings, and no flank is in two of them.
-- The bounds are exact, for each group and for the whole survey: no way is outside them, and some
-  way reaches each. The way that's shown with the fewest animals keeps every confirmed pair, joins
-  no flank twice, and adds only possible pairings.
-- Every tally is exact, for each group and for the whole survey, and runs from one bound to the
-  other. `count_ways` in src/counting.stet defines what's counted.
-- If every group was counted, each photograph that could tell two ways apart is weighed, by the
-  worst of all that it could show. Given the number of ways that each finding leaves, the first on
-  the shortlist has the best worst case.
-- A plan's bounds and numbers of pairings are exact, and each camera settles just the flanks that it
-  should. Whatever the photographs of the flanks settled so far show, the gap is then no wider than
-  the plan says, and some result leaves exactly that gap.
-- After the fixed cameras, each camera in a plan isn't barred and settles something. No other such
-  camera leaves a smaller gap, or the same gap and fewer pairings, or ties and was read first. The
-  plan chooses no more than N, and fewer only if there's no such camera left.
+  two of its photographs clash. Any other is confirmed, or is excluded for a reason that's true.
+- The groups hold all the possible pairings and no others, and no flank is in two groups.
+- The fewest and the most animals are exact, for each group and for the whole survey: no way is
+  outside them, and some way reaches each. The report's example is a way with the fewest.
+- Every tally that's given has the exact number of ways for each number of animals, from the fewest
+  to the most. `count_ways` in src/counting.stet defines what's counted.
+- If every group was counted, every two-sided photograph that could rule out a way is considered,
+  with each result that it could have. The one that's recommended leaves the fewest ways after its
+  least helpful result. The numbers of ways left that this compares are only tested.
+- A plan's bounds and numbers of pairings are exact. Each camera settles just the flanks that it has
+  photographed, from `--since` on, and that still have a possible pairing.
+- Whatever the photographs of the flanks settled so far show, the gap is then no wider than the plan
+  says, and some result leaves exactly that gap.
+- After the fixed cameras, each camera in a plan is the best of those that aren't barred and would
+  settle something. The best leaves the smallest gap, then the fewest pairings, and then was read
+  first. The plan chooses N of them, or fewer only if there are none left.
 
 **Checked on every run.** The proofs of the groups, bounds, tallies and plans rely on these checks,
 so a slip here would stop the program and not give a wrong number:
 
-- No possible pairing crosses between the groups that the graph library finds.
-- The pairs that it finds for the lower bound, or for a plan's gap, are possible, and join no flank
-  twice. A set of as many flanks touches every possible pairing, which shows that there can't be
-  more.
-- The count visits each member of a group once, never outgrows its digits, and ends at the bound.
+- No possible pairing links two groups.
+- The joins that give the fewest animals, or a plan's gap, are all possible and use no flank twice,
+  and no larger set of joins exists.
+- A group's count takes in each flank once, never overflows, and ends at the fewest animals.
 
-Each group's counts by pair are also checked to add up to the joins in its tally.
+In each group, the counts in `--pairings` are also checked to add up to the joins in its tally.
 
 **Only tested:**
 
-- The counts by pair in `--pairings`, and the ways and animals that each finding leaves, on which
-  the recommendation rests. They're compared with a list of every way on small surveys, and the
-  counts by pair with the proved tally on larger ones.
-- The order of the shortlist after its first photograph, and which reason is given when several are
-  true.
-- That the program finishes, that it counts a group within `--effort`, and that the groups are as
-  small as they can be.
-- Reading the files and options, the warnings, and all that's printed. Random surveys go through the
-  whole command, and each word and number of the output is compared with a separate model's. They
-  have every age class, several photographs of an identity, missing distances and varied
-  assumptions. The report and the pairings are also compared when only some groups are counted.
-- Which cameras a plan takes as fixed, and in what order, that `--since` starts at midnight, and how
-  long a plan takes. The random surveys' plans, with sites and dates too, are compared with a model
-  that tries every result.
-- Reading `--period`, that the command applies it, the number of identities left out, and that a
-  period leaves a plan's cameras as they were. The random surveys' reports, pairings and plans are
-  also compared with the model's for drawn periods.
+- Reading the files and options, applying their defaults and `--period`, the warnings, and all
+  that's printed, including the number of identities left out. Random surveys go through the whole
+  command, and each word and number of the report, pairings and plan is compared with a separate
+  model's. They have every age class, several photographs of an identity, missing distances, and
+  varied assumptions and periods. In some, only some of the groups are counted.
+- Each pairing's count in `--pairings`, and the ways and animals left after each result of a
+  two-sided photograph. They're compared with a list of every way on small surveys. On larger ones,
+  the pairings' counts are compared with the proved tally.
+- The order of the "next best" photographs, and which reason is given when several are true.
+- Which cameras a plan takes as fixed, and in what order, that `--since` starts at midnight, and
+  that a period changes no camera's name, order or status. The random surveys' plans, with sites and
+  dates too, are compared with a model that tries every result.
+- That the program finishes, how long a plan takes, that a group is counted within `--effort`, and
+  that the groups are as small as they can be.
