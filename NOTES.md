@@ -2,13 +2,7 @@
 
 ## Open questions about the spec
 
-- Should `--period` keep a flank that wasn't photographed in the period, if its confirmed partner
-  was? The ticket leaves out every identity with no photograph in the period, but confirmed pairs
-  must always stay together (rule 2). Leaving it out would free its partner to be joined to another
-  tiger. So for now it's kept, listed with its partner, and isn't among the identities left out.
-- If `--period` leaves out every identity, should a plan still list its fixed cameras? The ticket
-  says that one which saw only left-out identities is listed, but also that the output is then that
-  of a file with no photographs, which would skip it. For now it's listed.
+None.
 
 ## Rules that must always hold
 
@@ -84,3 +78,5 @@
 - With `--period`, spellings, line numbers and the order in lists and ties come from the whole file.
 - The warnings are about the whole files, so they're the same for every period, and may name an
   identity that's left out.
+- A flank that a period keeps only for its confirmed partner isn't among the identities left out.
+- A plan lists its fixed cameras even if the period leaves out every identity.
