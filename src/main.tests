@@ -875,3 +875,23 @@ test "a drawn period's plan is the model's" (seed: u32, days: u8, count: u8) wit
     }
   })
 }
+
+fn placeholder_refusal(line: Int, name: Str) -> CommandResult {
+  CommandResult {
+    exit_code: 1,
+    stderr: "flanks: photos.csv, line {line}: the identity \"{name}\" is a placeholder, "
+      + "so identify the photograph or leave it out\n",
+  }
+}
+
+test "a placeholder isn't counted as a tiger" with scenarios {
+  with_rows("L1,left,,,2026-02-01 10:00,Ford\nUnknown,left,,,2026-02-02 10:00,Ford\n", "", () => {
+    expect run_command("photos.csv") == placeholder_refusal(3, "Unknown")
+  })
+}
+
+test "a placeholder is refused even outside the period" with scenarios {
+  with_rows("??,right,,,2026-01-05 22:00,Ford\nL1,left,,,2026-02-01 10:00,Ford\n", "", () => {
+    expect run_command("photos.csv {february}") == placeholder_refusal(2, "??")
+  })
+}
