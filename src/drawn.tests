@@ -157,7 +157,7 @@ const spaces: List<Text> = [" ", "  ", "\u{a0}", " \u{202f}", "\u{3000}"]
 const unseen: List<Text> = ["\u{ad}", "\u{200b}", "\u{200d}", "\u{2060}", "\u{fe0f}", "\u{feff}"]
 
 // Another way to type or paste a name, which a person would read as the same one.
-fn retype(name: Str, edit rng: random.Rng) -> Text {
+pub fn retype(name: Str, edit rng: random.Rng) -> Text {
   var typed = ""
   for letter in respell(name, edit rng).chars {
     typed += if letter == ' ' { spaces[rng.below(spaces.size)] } else { "{letter}" }

@@ -1,8 +1,11 @@
 // These tests run the real main on a simulated machine.
+import random
+import unicode
 import server/scenarios { CommandResult, run_command, start_command, write_file }
 import ./close_calls
 import ./drawn
 import ./expected
+import ./slips
 
 const photos: [u8] = embed "../example/photos.csv"
 const distances: [u8] = embed "../example/distances.csv"
@@ -893,5 +896,32 @@ test "a placeholder isn't counted as a tiger" with scenarios {
 test "a placeholder is refused even outside the period" with scenarios {
   with_rows("??,right,,,2026-01-05 22:00,Ford\nL1,left,,,2026-02-01 10:00,Ford\n", "", () => {
     expect run_command("photos.csv {february}") == placeholder_refusal(2, "??")
+  })
+}
+
+// Each kind of output, and a period that leaves out every drawn tiger.
+const every_output: List<Text> = ["", "--pairings", "--plan 2", "--period 2020-01-01..2020-01-01"]
+
+test "a placeholder gets any survey refused, however it's typed" (seed: u32) with scenarios {
+  var rng = random.new(seed), survey = drawn.draw(seed)
+  (name, line) = (slips.placeholder(edit rng), survey.photos_csv.count("\n") + 1)
+  survey.photos_csv += "Ford,{["left", "right"][rng.below(2)]},{name},,,,{drawn.dates[0]} 10:00\n"
+  with_drawn(survey, () => {
+    for output in every_output {
+      expect run_command("{example} {survey.options()} {output}")
+        == placeholder_refusal(line, unicode.trim(name))
+    }
+  })
+}
+
+test "a placeholder may be a camera's name, or part of a tiger's" (seed: u32) with scenarios {
+  var rng = random.new(seed)
+  name = slips.placeholder(edit rng)
+  rows = "{name} 2,left,,,2026-02-01 10:00,{name}\nT{name},right,,,2026-02-01 10:30,Ford\n"
+  with_rows(rows, "{name},Ford,20", () => {
+    write_file("sites.csv", "camera,status\n{name},fixed\n")
+    result = run_command("{measured} --plan 0 --sites sites.csv")
+    expect result.exit_code == 0 and result.stderr.is_empty()
+    expect result.stdout.starts_with("Animals seen: exactly 2\n")
   })
 }
