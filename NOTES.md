@@ -21,6 +21,7 @@ None.
 9. At each step of a plan, no camera that could have been chosen leaves a smaller gap.
 10. Every identity that was photographed in the period is counted.
 11. A kept identity's photographs from outside the period still rule pairings out.
+12. No placeholder that README.md lists is counted as a tiger.
 
 ## Other rules
 
@@ -80,3 +81,4 @@ None.
   identity that's left out.
 - A flank that a period keeps only for its confirmed partner isn't among the identities left out.
 - A plan lists its fixed cameras even if the period leaves out every identity.
+- A placeholder's marks are the plain `?`, `-` and `.`. A lone en dash or `…` is still a name.

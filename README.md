@@ -54,6 +54,19 @@ same name.
 The exit code is 0 on success, 1 for a mistake in the records, 2 for a wrong option or a file that
 can't be read, 3 if a group was too tangled to count, and 4 if output was lost.
 
+## Slips in the records
+
+A *refusal* exits with 1, and gives the file and line. A *warning* goes to standard error, and
+changes no answer or exit code. Both cover the whole files, whatever the period.
+
+Names are compared without their case, extra spaces, or characters that can't be seen.
+
+- **A placeholder is refused** as a photograph's identity. That's `unknown`, `unidentified`, `unk`,
+  `none`, `na`, `n/a`, or a name with only question marks, hyphens, full stops and spaces. Identify
+  the photograph, or leave it out. `Unknown 2` is still a name, and a camera may have any of these.
+
+Other placeholders, such as `not sure`, aren't caught, and each is counted as a tiger.
+
 ## Counting a census period
 
 `--period FIRST..LAST` counts only the tigers that were photographed on those days, so one running

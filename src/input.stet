@@ -73,6 +73,13 @@ fn name_key(name: Str) -> Text {
   unicode.name_key(unicode.words(visible).join(" "))
 }
 
+// What's written for a flank that nobody could identify. It may be any tiger, or several.
+fn is_placeholder(name: Str) -> Bool {
+  key = name_key(name)
+  key is "unknown" | "unidentified" | "unk" | "none" | "na" | "n/a"
+    or key.chars.all(c => c is '?' | '-' | '.' | ' ')
+}
+
 // Things that people name, numbered in order of first mention.
 type Named<T> { numbers: Map<Text, Size> = Map(), items: List<T> = [] }
 
@@ -98,6 +105,12 @@ fn Draft.camera(edit self, name: Str) -> Size { @cameras.find_or_add(name, name)
 
 fn Draft.add_photo(edit self, row: Row) {
   name = row.name("identity")
+  if is_placeholder(name) {
+    fail row.problem(
+      "the identity \"{name}\" is a placeholder, so identify the photograph or leave it out"
+    )
+  }
+
   side = row.parse("side", "left or right", parse_side)
   photo = Photo {
     line: row.line,
