@@ -3,6 +3,7 @@ import csv
 import time
 import unicode
 import ./joining { Joining, Pair }
+import ./naming
 import ./rules { AgeClass, Assumptions, Camera, Distances, Kilometres, Photo, Sex }
 import ./survey { Identity, Side, Status, Survey }
 import ./wording
@@ -62,32 +63,14 @@ fn check_consistent(survey: Survey, side: Side, identity: Identity) {
   }
 }
 
-// What names are compared by. It leaves out case, extra spaces and characters that can't be seen,
-// so that a slip in typing or pasting can't make one tiger into two.
-fn name_key(name: Str) -> Text {
-  var visible = ""
-  for letter in name.chars {
-    if not unicode.is_default_ignorable(letter) { visible.push_char(letter) }
-  }
-
-  unicode.name_key(unicode.words(visible).join(" "))
-}
-
-// What's written for a flank that nobody could identify. It may be any tiger, or several.
-fn is_placeholder(name: Str) -> Bool {
-  key = name_key(name)
-  key is "unknown" | "unidentified" | "unk" | "none" | "na" | "n/a"
-    or key.chars.all(c => c is '?' | '-' | '.' | ' ')
-}
-
 // Things that people name, numbered in order of first mention.
 type Named<T> { numbers: Map<Text, Size> = Map(), items: List<T> = [] }
 
-fn Named.find(self, name: Str) -> Size? { @numbers.get(name_key(name)) }
+fn Named.find(self, name: Str) -> Size? { @numbers.get(naming.key(name)) }
 
 fn Named.find_or_add(edit self, name: Str, take item: T) -> Size {
   if @find(name) is some(number) { return number }
-  @numbers[name_key(name)] = @items.size
+  @numbers[naming.key(name)] = @items.size
   @items.push(item)
   @items.size - 1
 }
@@ -105,7 +88,7 @@ fn Draft.camera(edit self, name: Str) -> Size { @cameras.find_or_add(name, name)
 
 fn Draft.add_photo(edit self, row: Row) {
   name = row.name("identity")
-  if is_placeholder(name) {
+  if naming.is_placeholder(name) {
     fail row.problem(
       "the identity \"{name}\" is a placeholder, so identify the photograph or leave it out"
     )
@@ -208,18 +191,13 @@ fn Row.parse<T>(self, column: Str, expected: Str, parser: fn(Str) -> T?) -> T {
   parser(cell) else fail @problem("\"{column}\" should be {expected}, but it's \"{cell}\"")
 }
 
-fn Row.name(self, column: Str) -> Text { @parse(column, "a printable name", parse_name) }
-
-fn parse_name(cell: Str) -> Text? {
-  if name_key(cell).is_empty() or cell.chars.any(c => c.is_unsafe_to_print()) { return none }
-  copy cell
-}
+fn Row.name(self, column: Str) -> Text { @parse(column, "a printable name", naming.parse) }
 
 fn for_each_row(sheet: Sheet, text: Str, handle: fn(Row) fails BadInput) {
   {
     // A named reader would refuse other columns that share a name, and short rows of commas.
     var reader = csv.reader(text, ',')
-    names = if next_row(edit reader) { reader.row.map(name => name_key(name)) } else { [] }
+    names = if next_row(edit reader) { reader.row.map(name => naming.key(name)) } else { [] }
     positions = sheet.columns.map(column => {
       if names.count(name => name == column) > 1 {
         fail BadInput { sheet, line: reader.line, message: "two columns have the same name" }
