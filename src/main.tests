@@ -925,3 +925,51 @@ test "a placeholder may be a camera's name, or part of a tiger's" (seed: u32) wi
     expect result.stdout.starts_with("Animals seen: exactly 2\n")
   })
 }
+
+// The whole report of a survey with no possible pairing, given the lines that aren't always alike.
+fn certain_report(animals: Int, pairings: Str, ungrouped: Str) -> Text {
+  """
+    Animals seen: exactly {animals}
+
+    Count of ways: 1
+      animals  count of ways
+            {animals}              1
+      These are counts of the ways that the records can be joined. The ways aren't
+      equally likely, so this is not a probability or a population estimate.
+
+    Best two-sided photograph: none is needed
+
+    {pairings}
+      Run with --pairings for the reason behind each exclusion.
+      Assumed: travel at up to 10 km/h, clocks within 1m0s, subadult from 365 days,
+      adult from 730 days.
+
+    In no group: {animals} animals
+      {ungrouped}
+
+    """
+}
+
+fn report_of_lefts(names: [Text]) -> Text {
+  pairings = """
+    Pairings of {names.size} left and 0 right identities
+      0 confirmed, 0 possible, 0 excluded.
+      Excluded: 0 by sex, 0 by age, 0 by travel, 0 by a confirmed pair.
+    """
+  certain_report(names.size, pairings, "no possible partner: left {names.join(", left ")}")
+}
+
+test "one tiger typed two ways is kept as two, with a warning" with scenarios {
+  rows = """
+    T-1,left,,,2026-02-01 10:00,Ford
+    t 01,left,,,2026-02-02 10:00,Ford
+    Unknown 2,left,,,2026-02-03 10:00,unknown
+    """
+  with_rows(rows, "", () => {
+    expect run_command("photos.csv") == CommandResult {
+      stdout: report_of_lefts(["T-1", "t 01", "Unknown 2"]),
+      stderr: "flanks: warning: these left identities look alike, "
+        + "but are taken to be different tigers: \"T-1\", \"t 01\"\n",
+    }
+  })
+}
