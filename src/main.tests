@@ -973,3 +973,14 @@ test "one tiger typed two ways is kept as two, with a warning" with scenarios {
     }
   })
 }
+
+test "each set of look-alikes gets one warning, and stays apart" (seed: u32) with scenarios {
+  (rows, identities, warned) = slips.look_alikes(seed)
+  with_rows(rows, "", () => {
+    expect run_command("photos.csv").stdout.starts_with("Animals seen: exactly {identities}\n")
+    for output in every_output {
+      result = run_command("photos.csv {output}")
+      expect result.exit_code == 0 and result.stderr == warned
+    }
+  })
+}

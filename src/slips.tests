@@ -1,7 +1,9 @@
 // Random slips that staff could make in their records. Each is built up from what it should mean,
 // so none of this calls the code that looks for them.
 import random
+import unicode
 import ./drawn { retype }
+import ./survey { Side }
 
 fn one_of(choices: [Text], edit rng: random.Rng) -> Text { choices[rng.below(choices.size)] }
 
@@ -15,4 +17,54 @@ pub fn placeholder(edit rng: random.Rng) -> Text {
   var marks = one_of(["?", "-", "."], edit rng)
   for _ in 0..rng.below(5) { marks += one_of(["?", "-", ".", " "], edit rng) }
   retype(marks, edit rng)
+}
+
+// The letters and numbers of some names, with spaces between them. No two are alike, though many
+// are close. The last two differ only by a vowel sign.
+const designs: List<Text> = [
+  "t", "t 0", "t 1", "t 10", "t 11", "t 1 0", "t 1 1", "1 t", "1", "é l", "e l", "रा म", "र म",
+]
+
+const separators: List<Text> = [" ", "-", " - ", "–", "_", ".", "/", "#", "+", "°", "\u{2800}"]
+
+// A design with any separators and leading zeros. Two of these are one name only if they're equal.
+fn punctuate(design: Str, edit rng: random.Rng) -> Text {
+  var name = "", was_number = false
+  for part in design.words() {
+    is_number = part.to_int() is not none
+    if (was_number and is_number) or rng.chance(0.3) { name += one_of(separators, edit rng) }
+    if is_number { name += "0".repeat(rng.below(3)) }
+    name += part
+    was_number = is_number
+  }
+
+  if rng.chance(0.2) { name += one_of(separators, edit rng) }
+  name.trim()
+}
+
+data Spelling { side: Side, design: Text, name: Text, typed: Text }
+
+// Rows of photographs, the number of identities in them, and the warnings that they should get.
+pub fn look_alikes(seed: u32) -> (Text, Int, Text) {
+  var rng = random.new(seed), rows = "", firsts = List<Spelling>()
+  for _ in 0..rng.below(30) {
+    (side, design) = (Side.all[rng.below(2)], one_of(designs, edit rng))
+    name = punctuate(design, edit rng)
+    typed = retype(name, edit rng)
+    rows += "{typed},{side},{["f", "m"][Int(side)]},,2026-02-01 10:00,Ford\n"
+    if not firsts.any(first => first.side == side and first.name == name) {
+      firsts.push(Spelling { side, design, name, typed })
+    }
+  }
+
+  var warnings = ""
+  for first in firsts.sorted_by(each => Int(each.side)) {
+    alike = firsts.filter(other => other.side == first.side and other.design == first.design)
+    if alike.size == 1 or alike[0] != first { continue }
+    names = alike.map(other => "\"{unicode.trim(other.typed)}\"").join(", ")
+    warnings += "flanks: warning: these {first.side} identities look alike, "
+      + "but are taken to be different tigers: {names}\n"
+  }
+
+  (rows, firsts.size, warnings)
 }
