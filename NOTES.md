@@ -82,3 +82,5 @@ None.
 - A flank that a period keeps only for its confirmed partner isn't among the identities left out.
 - A plan lists its fixed cameras even if the period leaves out every identity.
 - A placeholder's marks are the plain `?`, `-` and `.`. A lone en dash or `…` is still a name.
+- For look-alikes, accents and vowel signs count, and digits of any script go by their value. Names
+  with no letter or number, such as `*` and `#`, all look alike.

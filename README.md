@@ -64,8 +64,13 @@ Names are compared without their case, extra spaces, or characters that can't be
 - **A placeholder is refused** as a photograph's identity. That's `unknown`, `unidentified`, `unk`,
   `none`, `na`, `n/a`, or a name with only question marks, hyphens, full stops and spaces. Identify
   the photograph, or leave it out. `Unknown 2` is still a name, and a camera may have any of these.
+- **Identities on one side that look alike get a warning,** and are still different tigers. They
+  look alike if they have the same letters and numbers in the same order, ignoring spaces,
+  punctuation, symbols and leading zeros too. So `T1`, `t 01` and `T–1` do, but `T1-1` and `T11`
+  don't. Each set gets one warning, with its side and its names in the file's order.
 
-Other placeholders, such as `not sure`, aren't caught, and each is counted as a tiger.
+Other placeholders (`not sure`), misspellings (`Maya` and `Maia`) and similar letters from different
+alphabets (a Latin and a Cyrillic T) aren't caught. Each such name is counted as a tiger.
 
 ## Counting a census period
 

@@ -19,6 +19,24 @@ pub fn is_placeholder(name: Str) -> Bool {
     or plain.chars.all(c => c is '?' | '-' | '.' | ' ')
 }
 
+// What names that look alike have in common: their letters and numbers, in order. Each number is
+// a # and its digits after any leading zeros, so that T1-1 and T11 differ, and so do T0 and T.
+pub fn likeness(name: Str) -> Text {
+  var kept = ""
+  for run in key(name).char_list().chunks_by(unicode.is_digit) {
+    if unicode.is_digit(run[0]) { kept.push('#') }
+    for c in run {
+      if unicode.digit_value(c) is some(digit) {
+        if digit != 0 or not kept.ends_with("#") { kept.add_int(digit) }
+      } else if not c.is_space() and not unicode.is_punctuation_or_symbol(c) {
+        kept.push_char(c)
+      }
+    }
+  }
+
+  kept
+}
+
 pub fn parse(cell: Str) -> Text? {
   if key(cell).is_empty() or cell.chars.any(c => c.is_unsafe_to_print()) { return none }
   copy cell

@@ -1,10 +1,11 @@
 // Things that don't stop the count, but that the staff should check.
+import ./naming
 import ./rules { Camera }
-import ./survey { Identity, Survey }
+import ./survey { Identity, Side, Survey }
 import ./wording
 
 pub fn all(survey: Survey) -> List<Text> {
-  var found = List<Text>()
+  var found = look_alikes(:left, survey.lefts) + look_alikes(:right, survey.rights)
   for pair in survey.confirmed.pairs {
     clash = survey.clash(survey.lefts[pair.left], survey.rights[pair.right]) else continue
     names = wording.pair_names(survey, pair)
@@ -24,6 +25,15 @@ pub fn all(survey: Survey) -> List<Text> {
   }
 
   found
+}
+
+// A warning for each set of one side's identities that may be one tiger, typed in different ways.
+fn look_alikes(side: Side, identities: [Identity]) -> List<Text> {
+  sets = identities.map(identity => identity.name).group_by(name => naming.likeness(name))
+  sets.values().filter(names => names.size > 1).map(names => {
+    quoted = names.map(name => "\"{name}\"").join(", ")
+    "these {side} identities look alike, but are taken to be different tigers: {quoted}"
+  })
 }
 
 // Pairs of cameras with no distance, of which one saw a left flank and the other a right one.
