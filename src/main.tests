@@ -984,3 +984,38 @@ test "each set of look-alikes gets one warning, and stays apart" (seed: u32) wit
     }
   })
 }
+
+fn status_refusal(line: Int, status: Str) -> CommandResult {
+  CommandResult {
+    exit_code: 1,
+    stderr: "flanks: confirmed.csv, line {line}: "
+      + "\"status\" should be confirmed, but it's \"{status}\"\n",
+  }
+}
+
+test "a rejected pair isn't taken as confirmed" with scenarios {
+  with_rows("L1,left,,,2026-02-01 10:00,Ford\nR1,right,,,2026-02-02 10:00,Ford\n", "", () => {
+    write_file("confirmed.csv", "left,right,status\nL1,R1,rejected\n")
+    expect run_command("photos.csv --confirmed confirmed.csv") == status_refusal(2, "rejected")
+  })
+}
+
+test "a pair whose status is confirmed is one tiger" with scenarios {
+  rows = """
+    L1,left,,,2026-01-10 10:00,Ford
+    R1,right,,,2026-02-02 10:00,Ford
+    L2,left,,,2026-02-03 10:00,Ford
+    """
+  pairings = """
+    Pairings of 2 left and 1 right identities
+      1 confirmed, 0 possible, 1 excluded.
+      Excluded: 0 by sex, 0 by age, 0 by travel, 1 by a confirmed pair.
+    """
+  with_rows(rows, "", () => {
+    write_file("confirmed.csv", "left,right,Status\nL1,R1, Confirmed\n")
+    expect run_command("photos.csv --confirmed confirmed.csv {february}") == CommandResult {
+      stdout: "Period: 2026-02-01 to 2026-02-28. Identities left out: 0.\n"
+        + certain_report(2, pairings, "confirmed: L1+R1\n  no possible partner: left L2"),
+    }
+  })
+}
