@@ -149,7 +149,7 @@ fn Drawn.draw_sites(edit self, edit rng: random.Rng) {
   }
 }
 
-fn respell(word: Str, edit rng: random.Rng) -> Text {
+pub fn respell(word: Str, edit rng: random.Rng) -> Text {
   [copy word, word.upper_ascii(), " {word.lower_ascii()} "][rng.below(3)]
 }
 

@@ -106,6 +106,21 @@ test "a confirmed pair may be repeated, but a flank can't have two partners" {
   expect refusal(four, confirmed: "L1,L2") == "confirmed 2: there's no photograph of right L2"
 }
 
+test "confirmed pairs can't have a second status, even if it agrees" {
+  file = "status,left,right, STATUS\n" + each("", "confirmed,L1,R1,confirmed", "confirmed,L1,R1,no")
+  expect read_survey(header + four, none, file, usual) fails BadInput {
+    sheet: :confirmed,
+    line: 1,
+    message: `two columns have the same name, "status"`,
+  }
+}
+
+test "the photographs and distances may have any statuses, in any number of columns" {
+  photos = "{header.trim()},status,status\nL1,left,,,2026-01-01 10:00,A,rejected,\n"
+  survey = read_survey(photos, "from,to,km,status,status\nA,B,2,rejected,\n", none, usual)
+  expect survey.lefts.size == 1 and survey.distances.between(0, 1) == 2
+}
+
 test "an identity that contradicts itself is refused" {
   first = "L1,left,f,adult,2026-01-01 10:00,A\n"
   start = "photos 3: left L1 can't be one tiger: "

@@ -1019,3 +1019,20 @@ test "a pair whose status is confirmed is one tiger" with scenarios {
     }
   })
 }
+
+test "no pair is confirmed against its own status" (seed: u32) with scenarios {
+  survey = drawn.draw(seed)
+  (file, doubted) = slips.with_statuses(survey, seed)
+  with_drawn(survey, () => {
+    commands = every_output.map(output => "{example} {survey.options()} {output}")
+    without = commands.map(command => run_command(command))
+    write_file("confirmed.csv", file)
+    for at, command in commands {
+      if doubted.first() is some((line, status)) {
+        expect run_command(command) == status_refusal(line, status)
+      } else {
+        expect run_command(command) == without[at]
+      }
+    }
+  })
+}

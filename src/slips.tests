@@ -2,7 +2,7 @@
 // so none of this calls the code that looks for them.
 import random
 import unicode
-import ./drawn { retype }
+import ./drawn { Drawn, respell, retype }
 import ./survey { Side }
 
 fn one_of(choices: [Text], edit rng: random.Rng) -> Text { choices[rng.below(choices.size)] }
@@ -67,4 +67,25 @@ pub fn look_alikes(seed: u32) -> (Text, Int, Text) {
   }
 
   (rows, firsts.size, warnings)
+}
+
+const other_statuses: List<Text> = [
+  "", "rejected", "possible", "excluded", "unconfirmed", "not confirmed", "confirmed?", "yes",
+]
+
+// The survey's confirmed pairs, each twice, with a status in any column. Also returns the line and
+// status of each row that doesn't confirm its pair.
+pub fn with_statuses(survey: Drawn, seed: u32) -> (Text, List<(Int, Text)>) {
+  var rng = random.new(seed), doubted = List<(Int, Text)>()
+  var rows: List<List<Text>> = [[retype("status", edit rng), "left", "right"]]
+  for pair in survey.confirmed + survey.confirmed {
+    word = if rng.chance(0.7) { "confirmed" } else { one_of(other_statuses, edit rng) }
+    status = respell(word, edit rng)
+    rows.push([status, survey.lefts[pair.left].name, survey.rights[pair.right].name])
+    if word != "confirmed" { doubted.push((rows.size, status.trim())) }
+  }
+
+  column = rng.below(3)
+  for edit row in rows { row.swap(0, column) }
+  (rows.map(row => row.join(",")).join("\n"), doubted)
 }
