@@ -22,6 +22,7 @@ None.
 10. Every identity that was photographed in the period is counted.
 11. A kept identity's photographs from outside the period still rule pairings out.
 12. No placeholder that README.md lists is counted as a tiger.
+13. No pair is confirmed against its own status.
 
 ## Other rules
 

@@ -68,6 +68,9 @@ Names are compared without their case, extra spaces, or characters that can't be
   look alike if they have the same letters and numbers in the same order, ignoring spaces,
   punctuation, symbols and leading zeros too. So `T1`, `t 01` and `T–1` do, but `T1-1` and `T11`
   don't. Each set gets one warning, with its side and its names in the file's order.
+- **A pair whose status isn't `confirmed` is refused,** if the `--confirmed` file has a `status`
+  column. Case and the spaces around it are ignored. A blank status is refused too, and so is a
+  second `status` column. A column with another name, such as `verdict`, is still ignored.
 
 Other placeholders (`not sure`), misspellings (`Maya` and `Maia`) and similar letters from different
 alphabets (a Latin and a Cyrillic T) aren't caught. Each such name is counted as a tiger.

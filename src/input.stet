@@ -8,11 +8,11 @@ import ./rules { AgeClass, Assumptions, Camera, Distances, Kilometres, Photo, Se
 import ./survey { Identity, Side, Status, Survey }
 import ./wording
 
-pub table Sheet | columns: List<Text> {
-  photos        | ["identity", "side", "sex", "age", "time", "camera"]
-  distances     | ["from", "to", "km"]
-  confirmed     | ["left", "right"]
-  sites         | ["camera", "status"]
+pub table Sheet | columns: List<Text>                                  | optional: List<Text> {
+  photos        | ["identity", "side", "sex", "age", "time", "camera"] | []
+  distances     | ["from", "to", "km"]                                 | []
+  confirmed     | ["left", "right"]                                    | ["status"]
+  sites         | ["camera", "status"]                                 | []
 }
 
 pub data BadInput { sheet: Sheet, line: Size, message: Text }
@@ -118,6 +118,10 @@ fn Draft.add_distance(edit self, row: Row) {
 }
 
 fn Draft.add_confirmed(edit self, row: Row) {
+  if row.cell("status") is some(status) and not status.equals_no_case_ascii("confirmed") {
+    fail row.problem("\"status\" should be confirmed, but it's \"{status}\"")
+  }
+
   (left, right) = (row.name("left"), row.name("right"))
   pair = Pair {
     left: @lefts.find(left) else fail row.problem("there's no photograph of left {left}"),
@@ -179,15 +183,17 @@ fn parse_km(cell: Str) -> Kilometres? {
   Kilometres.read("{whole}.{digits.first_bytes(3)}")
 }
 
-// A row's trimmed cells, in the order of its sheet's columns.
-type Row { sheet: Sheet, line: Size, cells: List<Text> }
+// A row's trimmed cells, for each of its sheet's columns that the file has.
+type Row { sheet: Sheet, line: Size, columns: [Text], cells: List<Text> }
+
+fn Row.cell(self, column: Str) -> Str? { @cells[try @columns.find(column)] }
 
 fn Row.problem(self, take message: Text) -> BadInput {
   BadInput { sheet: @sheet, line: @line, message }
 }
 
 fn Row.parse<T>(self, column: Str, expected: Str, parser: fn(Str) -> T?) -> T {
-  cell = @cells[@sheet.columns.find(column) else panic("the sheet has this column")]
+  cell = @cell(column) else panic("the sheet has this column")
   parser(cell) else fail @problem("\"{column}\" should be {expected}, but it's \"{cell}\"")
 }
 
@@ -198,9 +204,11 @@ fn for_each_row(sheet: Sheet, text: Str, handle: fn(Row) fails BadInput) {
     // A named reader would refuse other columns that share a name, and short rows of commas.
     var reader = csv.reader(text, ',')
     names = if next_row(edit reader) { reader.row.map(name => naming.key(name)) } else { [] }
-    positions = sheet.columns.map(column => {
+    columns = sheet.columns + sheet.optional.filter(column => names.has(column))
+    positions = columns.map(column => {
       if names.count(name => name == column) > 1 {
-        fail BadInput { sheet, line: reader.line, message: "two columns have the same name" }
+        which = if sheet.optional.has(column) { ", \"{column}\"" } else { "" }
+        fail BadInput { sheet, line: reader.line, message: "two columns have the same name{which}" }
       }
 
       names.find(column) else fail BadInput {
@@ -217,7 +225,7 @@ fn for_each_row(sheet: Sheet, text: Str, handle: fn(Row) fails BadInput) {
       }
 
       cells: List<Text> = positions.map(at => copy unicode.trim(reader.row[at]))
-      handle(Row { sheet, line: reader.line, cells })
+      handle(Row { sheet, line: reader.line, columns, cells })
     }
   } catch csv.ParseError(e) {
     fail BadInput { sheet, line: e.line, message: "{e.kind.message()}" }
