@@ -1036,3 +1036,21 @@ test "no pair is confirmed against its own status" (seed: u32) with scenarios {
     }
   })
 }
+
+const ditto_marks = """
+  identity,side,sex,age,time,camera,notes
+  L1,left,,,2026-02-01 10:00,Ford,limps
+  L2,left,,,2026-02-02 10:00,Ford,"
+  L3,left,,,2026-02-03 10:00,Ford,"
+
+  """
+
+test "ditto marks don't lose a tiger without a warning" with scenarios {
+  with_example(() => {
+    write_file("photos.csv", ditto_marks)
+    expect run_command("photos.csv") == CommandResult {
+      stdout: report_of_lefts(["L1", "L2"]),
+      stderr: "flanks: warning: photos.csv: lines 3 to 4 were read as one row\n",
+    }
+  })
+}
