@@ -99,12 +99,29 @@ pub fn pairings(survey: Drawn, uncounted: [Int] = []) -> Text {
   out
 }
 
+// A row goes on until it has had an even number of quotes.
+pub fn long_rows(file: Str, text: Str) -> Text {
+  var out = "", first = 1, quotes = 0
+  for at, line in text.lines() {
+    quotes += line.count("\"")
+    if quotes % 2 == 1 { continue }
+    last = at + 1
+    if last > first {
+      out += "flanks: warning: {file}: lines {first} to {last} were read as one row\n"
+    }
+
+    first = last + 1
+  }
+
+  out
+}
+
 // Standard error may be any of these, since any unmeasured route will do as the example.
 pub fn warnings(survey: Drawn) -> List<Text> {
-  var despite = ""
+  var certain = long_rows("photos.csv", survey.photos_csv)
   for pair in survey.confirmed {
     why = clash(survey, pair) else continue
-    despite += "flanks: warning: {names(survey, pair)} stay together as confirmed, "
+    certain += "flanks: warning: {names(survey, pair)} stay together as confirmed, "
       + "despite {why.words}\n"
   }
 
@@ -117,10 +134,10 @@ pub fn warnings(survey: Drawn) -> List<Text> {
     }
   }
 
-  if routes.is_empty() { return [despite] }
+  if routes.is_empty() { return [certain] }
   count = (routes.size / 2).with_noun("pair of cameras has", "pairs of cameras have")
   routes.map(route => {
-    "{despite}flanks: warning: {count} no distance, so travel wasn't checked there, such as {route}\n"
+    "{certain}flanks: warning: {count} no distance, so travel wasn't checked there, such as {route}\n"
   })
 }
 

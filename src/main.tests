@@ -1054,3 +1054,25 @@ test "ditto marks don't lose a tiger without a warning" with scenarios {
     }
   })
 }
+
+test "no line of any file joins another row without a warning" (seed: u32) with scenarios {
+  var rng = random.new(seed), warned = ""
+  files: List<(Text, Text)> = [
+    ("photos.csv", photos.utf8_lossy()),
+    ("distances.csv", distances.utf8_lossy()),
+    ("confirmed.csv", confirmed.utf8_lossy()),
+    ("sites.csv", "camera,status\nGate,fixed\nLake,barred\n"),
+  ]
+  command = "{example} --plan 2 --sites sites.csv {each("", february)}"
+  with_example(() => {
+    for (name, text) in files { write_file(name, text) }
+    without = run_command(command)
+    for (name, text) in files {
+      noted = slips.with_notes(text, edit rng)
+      write_file(name, noted)
+      warned += expected.long_rows(name, noted)
+    }
+
+    expect run_command(command) == CommandResult { stdout: without.stdout, stderr: warned }
+  })
+}

@@ -89,3 +89,21 @@ pub fn with_statuses(survey: Drawn, seed: u32) -> (Text, List<(Int, Text)>) {
   for edit row in rows { row.swap(0, column) }
   (rows.map(row => row.join(",")).join("\n"), doubted)
 }
+
+// Adds a column of notes to a file, header and all, and some rows of blank cells. Ditto marks only
+// enclose copies of their own row, so the file means what it did.
+pub fn with_notes(file: Str, edit rng: random.Rng) -> Text {
+  var noted = ""
+  for row in file.lines() {
+    short: List<Text> = ["", "wet", `""`, `"wet, ""old"""`]
+    long: List<Text> = ["\"wet,\nold\"", "\"\n\n\"", "\"\n{row},\"", "\"\n{row},wet\n{row},\""]
+    if rng.chance(0.2) {
+      noted += one_of(["\n", ",,\n", ",\"\n\",\" \n\"\n"], edit rng)
+    }
+
+    noted += "{row},{one_of(short + long, edit rng)}\n"
+  }
+
+  if rng.chance(0.5) { _ = noted.pop() }
+  noted.replace("\n", one_of(["\n", "\r\n"], edit rng))
+}
