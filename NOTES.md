@@ -23,6 +23,7 @@ None.
 11. A kept identity's photographs from outside the period still rule pairings out.
 12. No placeholder that README.md lists is counted as a tiger.
 13. No pair is confirmed against its own status.
+14. No line of a file becomes part of another row without a warning or a refusal.
 
 ## Other rules
 
@@ -85,3 +86,6 @@ None.
 - A placeholder's marks are the plain `?`, `-` and `.`. A lone en dash or `…` is still a name.
 - For look-alikes, accents and vowel signs count, and digits of any script go by their value. Names
   with no letter or number, such as `*` and `#`, all look alike.
+- A header or a blank row that runs over several lines gets the warning too. These warnings come
+  first, and are given even if the files are then refused.
+- A CR alone in a quoted cell counts as a line for its row's warning, but for no other line number.

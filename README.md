@@ -71,6 +71,9 @@ Names are compared without their case, extra spaces, or characters that can't be
 - **A pair whose status isn't `confirmed` is refused,** if the `--confirmed` file has a `status`
   column. Case and the spaces around it are ignored. A blank status is refused too, and so is a
   second `status` column. A column with another name, such as `verdict`, is still ignored.
+- **A row that runs over several lines gets a warning,** in any of the four files, such as
+  `photos.csv: lines 3 to 4 were read as one row`. It may just have a long note. But two ditto marks
+  (`"`) quote all that's between them, and the rows after the first are then not counted.
 
 Other placeholders (`not sure`), misspellings (`Maya` and `Maia`) and similar letters from different
 alphabets (a Latin and a Cyrillic T) aren't caught. Each such name is counted as a tiger.

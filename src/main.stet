@@ -64,8 +64,17 @@ table Outcome     | exit_code: u8 {
 
 data Stopped { outcome: Outcome, message: Text }
 
+fn warn(warning: Str) { io.print_error("flanks: warning: {warning}") }
+
+// Warns of long rows at once, since a row that one of them hides may be the cause of a refusal.
 fn read(file: cli.File) -> Text {
-  io.read_text(file.path()) catch e { fail Stopped { outcome: :unreadable_file, message: "{e}" } }
+  text = io.read_text(file.path()) catch e {
+    fail Stopped { outcome: :unreadable_file, message: "{e}" }
+  }
+
+  for warning in warnings.long_rows(text) { warn("{file.text()}: {warning}") }
+
+  text
 }
 
 fn read_optional(file: cli.File?) -> Text? { read(try file) }
@@ -102,7 +111,7 @@ fn print(output: Str) {
 
 fn run(options: Options) -> Outcome {
   var survey = load(options), heading = ""
-  for warning in warnings.all(survey) { io.print_error("flanks: warning: {warning}") }
+  for warning in warnings.of_survey(survey) { warn(warning) }
 
   if options.period is some(census_period) {
     survey = census_period.census(survey)

@@ -902,6 +902,12 @@ test "a placeholder is refused even outside the period" with scenarios {
 // Each kind of output, and a period that leaves out every drawn tiger.
 const every_output: List<Text> = ["", "--pairings", "--plan 2", "--period 2020-01-01..2020-01-01"]
 
+// A drawn survey's long notes get their warnings before any refusal.
+fn after_warnings(survey: drawn.Drawn, refusal: CommandResult) -> CommandResult {
+  warned = expected.long_rows("photos.csv", survey.photos_csv)
+  CommandResult { ..refusal, stderr: warned + refusal.stderr }
+}
+
 test "a placeholder gets any survey refused, however it's typed" (seed: u32) with scenarios {
   var rng = random.new(seed), survey = drawn.draw(seed)
   (name, line) = (slips.placeholder(edit rng), survey.photos_csv.count("\n") + 1)
@@ -909,7 +915,7 @@ test "a placeholder gets any survey refused, however it's typed" (seed: u32) wit
   with_drawn(survey, () => {
     for output in every_output {
       expect run_command("{example} {survey.options()} {output}")
-        == placeholder_refusal(line, unicode.trim(name))
+        == after_warnings(survey, placeholder_refusal(line, unicode.trim(name)))
     }
   })
 }
@@ -1029,7 +1035,7 @@ test "no pair is confirmed against its own status" (seed: u32) with scenarios {
     write_file("confirmed.csv", file)
     for at, command in commands {
       if doubted.first() is some((line, status)) {
-        expect run_command(command) == status_refusal(line, status)
+        expect run_command(command) == after_warnings(survey, status_refusal(line, status))
       } else {
         expect run_command(command) == without[at]
       }
@@ -1051,6 +1057,29 @@ test "ditto marks don't lose a tiger without a warning" with scenarios {
     expect run_command("photos.csv") == CommandResult {
       stdout: report_of_lefts(["L1", "L2"]),
       stderr: "flanks: warning: photos.csv: lines 3 to 4 were read as one row\n",
+    }
+  })
+}
+
+test "ditto marks get their warning even if a CR alone is between them" with scenarios {
+  with_example(() => {
+    write_file("photos.csv", ditto_marks.replace("\nL3", "\rL3"))
+    expect run_command("photos.csv").stderr
+      == "flanks: warning: photos.csv: lines 3 to 4 were read as one row\n"
+  })
+}
+
+test "ditto marks get their warning before a refusal that they cause" with scenarios {
+  (more, refusal) = each(
+    ("", "confirmed.csv, line 2: there's no photograph of left L3"),
+    ("L4,left,,,2026-02-04 10:00,Ford,\"\n", "photos.csv, line 5: a quote isn't closed"),
+  )
+  with_example(() => {
+    write_file("photos.csv", ditto_marks + more)
+    write_file("confirmed.csv", "left,right\nL3,R1\n")
+    expect run_command(example) == CommandResult {
+      exit_code: 1,
+      stderr: "flanks: warning: photos.csv: lines 3 to 4 were read as one row\nflanks: {refusal}\n",
     }
   })
 }
