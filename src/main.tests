@@ -1105,3 +1105,23 @@ test "no line of any file joins another row without a warning" (seed: u32) with 
     expect run_command(command) == CommandResult { stdout: without.stdout, stderr: warned }
   })
 }
+
+test "a pasted name doesn't get the file refused" with scenarios {
+  rows = """
+    T1\u{200e},left,,,2026-02-01 10:00,\u{202a}Old\tFord\u{202c}
+    T1,left,,,2026-02-02 10:00,Old Ford
+    R1,right,,,2026-02-01 10:30,Lake
+    Broken\tTail,left,,,2026-02-05 10:00,Lake
+    R2,right,,,2026-02-05 10:00,Lake
+    """
+  pairings = """
+    Pairings of 2 left and 2 right identities
+      1 confirmed, 0 possible, 3 excluded.
+      Excluded: 0 by sex, 0 by age, 1 by travel, 2 by a confirmed pair.
+    """
+  ungrouped = "confirmed: Broken Tail+R2\n  no possible partner: left T1, right R1"
+  with_rows(rows, "Old Ford,Lake\u{200f},20\n", () => {
+    write_file("confirmed.csv", "left,right\nBroken Tail,\u{200e}R2\n")
+    expect run_command(example) == CommandResult { stdout: certain_report(3, pairings, ungrouped) }
+  })
+}
