@@ -84,7 +84,7 @@ fn Drawn.draw_distances(edit self, edit rng: random.Rng) {
       for _ in 0..1 + rng.below(2) {
         (from, to) = if rng.chance(0.5) { (a, b) } else { (b, a) }
         cell = "{km}" + ["", ".0", ".0009"][rng.below(3)]
-        @distances_csv += "{cell},{retype(cameras[from], edit rng)},{cameras[to]}\n"
+        @distances_csv += "{cell},{vary(cameras[from], edit rng)},{paste(cameras[to], edit rng)}\n"
         @distances_csv += blank_rows(edit rng)
       }
     }
@@ -110,9 +110,9 @@ fn Drawn.draw_photograph(edit self, vagueness: F64, edit rng: random.Rng) {
     (@lefts + @rights).any(record => record.shots.any(other => other.camera == shot.camera))
   camera = cameras[shot.camera]
   cells: List<Text> = [
-    if is_camera_known { retype(camera, edit rng) } else { camera },
+    if is_camera_known { vary(camera, edit rng) } else { paste(camera, edit rng) },
     respell(if rng.chance(0.5) { side.name } else { side.name[..1] }, edit rng),
-    if earlier.is_empty() { name } else { retype(name, edit rng) },
+    if earlier.is_empty() { paste(name, edit rng) } else { vary(name, edit rng) },
     ["", "wet", "\"limping,\nand wet\""][rng.below(3)],
     if shot.sex == :unknown and rng.chance(0.5) { "" } else { respell(shot.sex.name, edit rng) },
     if shot.age == :unknown and rng.chance(0.5) { "" } else { respell(shot.age.name, edit rng) },
@@ -133,8 +133,8 @@ fn Drawn.draw_confirmed(edit self, edit rng: random.Rng) {
   pair = Pair { left: rng.below(@lefts.size), right: rng.below(@rights.size) }
   if @confirmed.any(own => (own.left == pair.left) != (own.right == pair.right)) { return }
   @confirmed.push_unique(pair)
-  right = retype(@rights[pair.right].name, edit rng)
-  @confirmed_csv += "{right},{retype(@lefts[pair.left].name, edit rng)}\n"
+  right = vary(@rights[pair.right].name, edit rng)
+  @confirmed_csv += "{right},{vary(@lefts[pair.left].name, edit rng)}\n"
   @confirmed_csv += blank_rows(edit rng)
 }
 
@@ -144,7 +144,7 @@ fn Drawn.draw_sites(edit self, edit rng: random.Rng) {
   for _ in 0..rng.below(4) {
     camera = rng.below(cameras.size)
     if not @sites.has(camera) { @sites[camera] = Status.all[rng.below(2)] }
-    @sites_csv += "{respell(@sites[camera].name, edit rng)},,{retype(cameras[camera], edit rng)}\n"
+    @sites_csv += "{respell(@sites[camera].name, edit rng)},,{vary(cameras[camera], edit rng)}\n"
     @sites_csv += blank_rows(edit rng)
   }
 }
@@ -166,6 +166,24 @@ pub fn retype(name: Str, edit rng: random.Rng) -> Text {
 
   typed
 }
+
+const direction_marks = "\u{61c}\u{200e}\u{200f}\u{202a}\u{202b}\u{202c}\u{202d}\u{202e}"
+  + "\u{2066}\u{2067}\u{2068}\u{2069}"
+
+// A name with the tabs and direction marks that pasting may bring. They don't change how it's
+// shown.
+pub fn paste(name: Str, edit rng: random.Rng) -> Text {
+  if rng.chance(0.5) { return name }
+  var letters = " {name} ".chars.map(c => if c == ' ' and rng.chance(0.5) { '\t' } else { c })
+  for mark in rng.sample(direction_marks.char_list(), rng.below(4)) {
+    letters.insert(rng.below(letters.size + 1), mark)
+  }
+
+  letters.map(letter => "{letter}").join("")
+}
+
+// A later mention of a name, which is never shown, and so may differ in both ways.
+fn vary(name: Str, edit rng: random.Rng) -> Text { paste(retype(name, edit rng), edit rng) }
 
 pub fn Drawn.records(self, side: Side) -> [Record] {
   if side == :left { @lefts } else { @rights }

@@ -45,6 +45,22 @@ test "a name that can't be seen is refused, as a blank one is" {
   expect refusal("\u{200b},left,f,adult,2026-01-01 10:00,A").starts_with(`photos 2: "identity"`)
 }
 
+test "a pasted name is still refused if it has a control character, or nothing visible" {
+  name = each(
+    "\u{200e}",
+    "\u{202a}\t\u{202c}",
+    "T\n1",
+    "T\r1",
+    "T\u{b}1",
+    "T\u{85}1",
+    "T\u{2028}1",
+    "T1\n\u{200e}",
+    "T\u{7f}\t1",
+  )
+  expect refusal("\"{name}\",left,,,2026-01-01 10:00,A").starts_with(`photos 2: "identity" should`)
+  expect refusal("L1,left,,,2026-01-01 10:00,\"{name}\"").starts_with(`photos 2: "camera" should`)
+}
+
 test "other columns may share a name, and a row of commas may have any length" {
   row = "L1,left,f,adult,2026-01-01 10:00,A"
   text = "identity,side,sex,age,time,camera,notes,Notes\n,,\n{row},a,b\n,,,,,,,,,,\n"

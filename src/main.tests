@@ -911,7 +911,8 @@ fn after_warnings(survey: drawn.Drawn, refusal: CommandResult) -> CommandResult 
 test "a placeholder gets any survey refused, however it's typed" (seed: u32) with scenarios {
   var rng = random.new(seed), survey = drawn.draw(seed)
   (name, line) = (slips.placeholder(edit rng), survey.photos_csv.count("\n") + 1)
-  survey.photos_csv += "Ford,{["left", "right"][rng.below(2)]},{name},,,,{drawn.dates[0]} 10:00\n"
+  side = ["left", "right"][rng.below(2)]
+  survey.photos_csv += "Ford,{side},{drawn.paste(name, edit rng)},,,,{drawn.dates[0]} 10:00\n"
   with_drawn(survey, () => {
     for output in every_output {
       expect run_command("{example} {survey.options()} {output}")

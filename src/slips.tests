@@ -2,7 +2,7 @@
 // so none of this calls the code that looks for them.
 import random
 import unicode
-import ./drawn { Drawn, respell, retype }
+import ./drawn { Drawn, paste, respell, retype }
 import ./survey { Side }
 
 fn one_of(choices: [Text], edit rng: random.Rng) -> Text { choices[rng.below(choices.size)] }
@@ -51,7 +51,7 @@ pub fn look_alikes(seed: u32) -> (Text, Int, Text) {
     (side, design) = (Side.all[rng.below(2)], one_of(designs, edit rng))
     name = punctuate(design, edit rng)
     typed = retype(name, edit rng)
-    rows += "{typed},{side},{["f", "m"][Int(side)]},,2026-02-01 10:00,Ford\n"
+    rows += "{paste(typed, edit rng)},{side},{["f", "m"][Int(side)]},,2026-02-01 10:00,Ford\n"
     if not firsts.any(first => first.side == side and first.name == name) {
       firsts.push(Spelling { side, design, name, typed })
     }
