@@ -89,3 +89,5 @@ None.
 - A header or a blank row that runs over several lines gets the warning too. These warnings come
   first, and are given even if the files are then refused.
 - A CR alone in a quoted cell counts as a line for its row's warning, but for no other line number.
+- A line break at either end of a cell is trimmed as a space is, so it doesn't get a name refused.
+- Direction characters are ignored only in names, and not in a side, a time or a status.

@@ -59,7 +59,11 @@ can't be read, 3 if a group was too tangled to count, and 4 if output was lost.
 A *refusal* exits with 1, and gives the file and line. A *warning* goes to standard error, and
 changes no answer or exit code. Both cover the whole files, whatever the period.
 
-Names are compared without their case, extra spaces, or characters that can't be seen.
+Names are compared without their case, extra spaces, or characters that can't be seen. Those
+include text-direction characters, such as U+200E, and a tab is taken as a space. An identity or a
+camera is shown as it's first written, but with a space for each tab, and without its direction
+characters or the spaces around it. A name with a line break or another control character in it, or
+with nothing visible, is refused.
 
 - **A placeholder is refused** as a photograph's identity. That's `unknown`, `unidentified`, `unk`,
   `none`, `na`, `n/a`, or a name with only question marks, hyphens, full stops and spaces. Identify

@@ -37,7 +37,24 @@ pub fn likeness(name: Str) -> Text {
   kept
 }
 
+// Returns the name as it's shown, or none if it has nothing visible or can't be printed.
 pub fn parse(cell: Str) -> Text? {
-  if key(cell).is_empty() or cell.chars.any(c => c.is_unsafe_to_print()) { return none }
-  copy cell
+  var shown = ""
+  for c in cell.chars {
+    if not c.is_unsafe_to_print() {
+      shown.push_char(c)
+    } else if c == '\t' {
+      shown.push(' ')
+    } else if not is_direction_mark(c) {
+      return none
+    }
+  }
+
+  if shown.chars.all(c => c.is_space() or unicode.is_default_ignorable(c)) { return none }
+  copy unicode.trim(shown)
+}
+
+// These are Unicode's Bidi_Control characters.
+fn is_direction_mark(c: Char) -> Bool {
+  c is '\u{61c}' | '\u{200e}' | '\u{200f}' | '\u{202a}'..='\u{202e}' | '\u{2066}'..='\u{2069}'
 }
