@@ -149,3 +149,18 @@ expect_exit 0 running.csv --confirmed confirmed.csv --period 2026-01-05..2026-02
 [ "$(wc -l < out)" -eq 101 ]
 expect_exit 0 running.csv --confirmed confirmed.csv --period 2026-01-05..2026-02-01 --plan 1
 expect_line '^Gap: 5\. Possible pairings: 25\.$'
+
+# 50,000 photographs with notes of two lines, of 10,000 lefts that look alike in twos. Every slip
+# gets its warning, though the period sees only two of them.
+{
+  echo $header,notes
+  awk 'BEGIN { for (i = 0; i < 5000; i++) for (p = 1; p <= 5; p++) {
+    rest = sprintf(",left,,,%d-01-0%d 00:00,A,\"wet,\nold\"", 2000 + i, p)
+    printf "T-%d%s\nt\t0%d%s\n", i, rest, i, rest
+  } }'
+} > slips.csv
+run_once 0 slips.csv --period 2026-01-01..2026-12-31
+expect_line '^  no possible partner: left T-26, left t 026$'
+[ "$(grep -c 'look alike' err)" = 5000 ]
+[ "$(grep -c '^flanks: warning: slips.csv: lines .* were read as one row$' err)" = 50000 ]
+grep -q 'lines 100000 to 100001 ' err
