@@ -207,6 +207,9 @@ In each group, the counts in `--pairings` are also checked to add up to the join
   command, and each word and number of the report, pairings and plan is compared with a separate
   model's. They have every age class, several photographs of an identity, missing distances, and
   varied assumptions and periods. In some, only some of the groups are counted.
+- All the rules under "Slips in the records". Random placeholders, look-alikes, statuses, rows of
+  several lines and pasted names go through the whole command, and each refusal and warning must be
+  exactly the one that's expected.
 - Each pairing's count in `--pairings`, and the ways and animals left after each result of a
   two-sided photograph. They're compared with a list of every way on small surveys. On larger ones,
   the pairings' counts are compared with the proved tally.

@@ -1,5 +1,8 @@
 # Reviews
 
+Nothing below is still open. The bug and questions 1, 9, 10 and 13 are answered by "Slips in the
+records" in README.md. On the other questions, the owner decided that the program stays as it is.
+
 ## 2027-01-08, at 63e8f4d
 
 I found no wrong bound, tally, recommendation or plan, and no panic. There's one small bug.
