@@ -1,4 +1,5 @@
-const usual = Assumptions { speed: 10, clock_slack: 0s, subadult_from: 365, adult_from: 730 }
+import ./rules { usual }
+
 const header = "identity,side,sex,age,time,camera\n"
 const four = """
   L1,left,f,adult,2026-01-01 10:00,A

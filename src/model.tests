@@ -1,7 +1,7 @@
 // A slow and obvious count, which lists every way. It shares no code with the real one.
 import random
 import ./joining { Joining, Pair }
-import ./rules { Assumptions, Distances, Photo }
+import ./rules { Distances, Photo }
 import ./survey { Identity, Survey }
 
 pub fn every_way(possible: [Pair]) -> List<List<Pair>> {
@@ -81,7 +81,7 @@ pub fn random_survey(seed: u32) -> (Survey, List<List<Pair>>) {
     cameras: ["A", "B", "C", "D"],
     distances,
     confirmed,
-    assumed: Assumptions { speed: 10, clock_slack: 0s, subadult_from: 365, adult_from: 730 },
+    assumed: rules.usual,
   }
 
   (records, ways)

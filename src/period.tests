@@ -51,7 +51,7 @@ const running_file = """
   """
 
 fn february(confirmed_rows: Str) -> Survey {
-  assumed = rules.Assumptions { speed: 10, clock_slack: 1m, subadult_from: 365, adult_from: 730 }
+  assumed = rules.Assumptions { ..rules.usual, clock_slack: 1m }
   whole = input.read_survey(running_file, none, "left,right\n{confirmed_rows}", assumed)
   period_of("2026-02-01..2026-02-28").census(whole)
 }

@@ -1,4 +1,5 @@
-const usual = Assumptions { speed: 10, clock_slack: 0s, subadult_from: 365, adult_from: 730 }
+// The command's defaults, but with no slack, so that a test's times are exact.
+pub const usual = Assumptions { speed: 10, clock_slack: 0s, subadult_from: 365, adult_from: 730 }
 
 fn photo(
   after: Duration,

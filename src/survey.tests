@@ -1,4 +1,4 @@
-import ./rules { Sex }
+import ./rules { Sex, usual }
 
 fn identity(sex: Sex, sightings: [(Duration, Size)]) -> Identity {
   photos = sightings.map(((after, camera)) => Photo {
@@ -16,8 +16,7 @@ fn identity(sex: Sex, sightings: [(Duration, Size)]) -> Identity {
 fn survey_of(take lefts: List<Identity>, take rights: List<Identity>) -> Survey {
   var distances = Distances.new()
   _ = distances.add(0, 1, 20)
-  assumed = Assumptions { speed: 10, clock_slack: 0s, subadult_from: 365, adult_from: 730 }
-  Survey { lefts, rights, cameras: ["A", "B"], distances, confirmed: Joining.new(), assumed }
+  Survey { lefts, rights, cameras: ["A", "B"], distances, confirmed: Joining.new(), assumed: usual }
 }
 
 test "one clash among many photographs rules a pairing out, in whatever order they come" {
