@@ -7,60 +7,103 @@ import ./drawn
 import ./expected
 import ./slips
 
-const photos: [u8] = embed "../example/photos.csv"
-const distances: [u8] = embed "../example/distances.csv"
-const confirmed: [u8] = embed "../example/confirmed.csv"
+const example_photos: [u8] = embed "../example/photos.csv"
+const example_distances: [u8] = embed "../example/distances.csv"
+const example_confirmed: [u8] = embed "../example/confirmed.csv"
 const example_report: [u8] = embed "../example/report.txt"
 const example_pairings: [u8] = embed "../example/pairings.csv"
 const example_plan: [u8] = embed "../example/plan.txt"
-const example = "photos.csv --distances distances.csv --confirmed confirmed.csv"
 
-fn with_example(scene: fn()) {
+pub const photos_header = "identity,side,sex,age,time,camera\n"
+
+// The whole text of each file that's on the machine.
+pub data Files {
+  photos: Text,
+  distances: Text? = none,
+  confirmed: Text? = none,
+  sites: Text? = none,
+}
+
+// The survey in README.md.
+pub fn Files.example() -> Files {
+  Files {
+    photos: example_photos.utf8_lossy(),
+    distances: example_distances.utf8_lossy(),
+    confirmed: example_confirmed.utf8_lossy(),
+  }
+}
+
+pub fn Files.of_drawn(survey: drawn.Drawn) -> Files {
+  Files {
+    photos: survey.photos_csv,
+    distances: survey.distances_csv,
+    confirmed: survey.confirmed_csv,
+    sites: survey.sites_csv,
+  }
+}
+
+// Puts each file's usual header above its rows.
+pub fn Files.of_rows(
+  photos: Str,
+  distances: Str = "",
+  confirmed: Str? = none,
+  sites: Str? = none,
+) -> Files {
+  Files {
+    photos: photos_header + photos,
+    distances: "from,to,km\n{distances}",
+    confirmed: confirmed.map(rows => "left,right\n{rows}"),
+    sites: sites.map(rows => "camera,status\n{rows}"),
+  }
+}
+
+pub fn Files.by_name(self) -> List<(Text, Text)> {
+  var all: List<(Text, Text)> = [("photos.csv", @photos)]
+  if @distances is some(text) { all.push(("distances.csv", text)) }
+  if @confirmed is some(text) { all.push(("confirmed.csv", text)) }
+  if @sites is some(text) { all.push(("sites.csv", text)) }
+  all
+}
+
+pub fn with_files(files: Files, scene: fn()) {
   scenarios.run(main, autostart: false, () => {
-    write_file("photos.csv", photos)
-    write_file("distances.csv", distances)
-    write_file("confirmed.csv", confirmed)
+    for (name, text) in files.by_name() { write_file(name, text) }
     scene()
   })
 }
 
-// Runs a test with the default slack, and again with none.
-fn either_slack() -> Str { each("", "--clock-slack 0s") }
+// The usual starts of a command, whichever survey is in the files.
+pub const measured = "photos.csv --distances distances.csv"
+pub const all_records = "photos.csv --distances distances.csv --confirmed confirmed.csv"
+
+// Runs a test twice, for an answer that mustn't depend on the slack. The default is what users get,
+// but its extra minute could hide a slip in how exact times are judged, which `0s` would show.
+pub fn either_slack() -> Str { each("", "--clock-slack 0s") }
 
 test "the example's report" with scenarios {
-  with_example(() => {
-    expect run_command(example) == CommandResult { stdout: example_report.utf8_lossy() }
+  with_files(Files.example(), () => {
+    expect run_command(all_records) == CommandResult { stdout: example_report.utf8_lossy() }
   })
 }
 
 test "the example's report with no slack" with scenarios {
-  with_example(() => {
+  with_files(Files.example(), () => {
     report = example_report.utf8_lossy().replace("clocks within 1m0s", "clocks within 0s")
-    expect run_command("{example} --clock-slack 0s") == CommandResult { stdout: report }
+    expect run_command("{all_records} --clock-slack 0s") == CommandResult { stdout: report }
   })
 }
 
 test "the example's pairings" with scenarios {
-  with_example(() => {
-    expect run_command("{example} --pairings {either_slack()}")
+  with_files(Files.example(), () => {
+    expect run_command("{all_records} --pairings {either_slack()}")
       == CommandResult { stdout: example_pairings.utf8_lossy() }
-  })
-}
-
-fn with_drawn(survey: drawn.Drawn, scene: fn()) {
-  scenarios.run(main, autostart: false, () => {
-    write_file("photos.csv", survey.photos_csv)
-    write_file("distances.csv", survey.distances_csv)
-    write_file("confirmed.csv", survey.confirmed_csv)
-    write_file("sites.csv", survey.sites_csv)
-    scene()
   })
 }
 
 test "a drawn survey's pairings and warnings are the model's" (seed: u32) with scenarios {
   survey = drawn.draw(seed)
-  with_drawn(survey, () => {
-    result = run_command("{example} {survey.options()} --pairings")
+  with_files(Files.of_drawn(survey), () => {
+    result = run_command("{all_records} {survey.options()} --pairings")
     expect result.exit_code == 0 and result.stdout == expected.pairings(survey)
     expect expected.warnings(survey).has(result.stderr)
   })
@@ -68,15 +111,15 @@ test "a drawn survey's pairings and warnings are the model's" (seed: u32) with s
 
 test "a drawn survey's report is the model's" (seed: u32) with scenarios {
   survey = drawn.draw(seed)
-  with_drawn(survey, () => {
-    result = run_command("{example} {survey.options()}")
+  with_files(Files.of_drawn(survey), () => {
+    result = run_command("{all_records} {survey.options()}")
     expect result.exit_code == 0
     expect expected.words(result.stdout) == expected.report(survey, result.stdout)
   })
 }
 
 test "each assumption reaches the rules" with scenarios {
-  with_example(() => {
+  with_files(Files.example(), () => {
     (options, row) = each(
       ("--speed 23 --clock-slack 0s", "L1,R1,possible"),
       ("--speed 22.9 --clock-slack 0s", "L1,R1,excluded"),
@@ -87,22 +130,9 @@ test "each assumption reaches the rules" with scenarios {
       ("--adult-from 370 {either_slack()}", "L5,R5,excluded"),
       ("--subadult-from 725 {either_slack()}", "L5,R5,excluded"),
     )
-    expect run_command("{example} --pairings {options}").stdout.contains(row)
+    expect run_command("{all_records} --pairings {options}").stdout.contains(row)
   })
 }
-
-const photos_header = "identity,side,sex,age,time,camera\n"
-
-// The two texts are rows, without their headers.
-fn with_rows(photo_rows: Str, distance_rows: Str, scene: fn()) {
-  scenarios.run(main, autostart: false, () => {
-    write_file("photos.csv", photos_header + photo_rows)
-    write_file("distances.csv", "from,to,km\n{distance_rows}")
-    scene()
-  })
-}
-
-const measured = "photos.csv --distances distances.csv"
 
 fn expect_pairings(options: Str, rows: [Text]) {
   expect run_command("{measured} --pairings {options}") == CommandResult {
@@ -117,7 +147,7 @@ const across_the_trail = """
 const trail_width = "Ford North,Ford South,0.008"
 
 test "two flanks across a trail in the same minute may be one tiger" with scenarios {
-  with_rows(across_the_trail, trail_width, () => {
+  with_files(Files.of_rows(across_the_trail, trail_width), () => {
     expect run_command(measured) == CommandResult {
       stdout: """
         Animals seen: 1 to 2
@@ -163,8 +193,7 @@ test "two flanks across a trail in the same minute may be one tiger" with scenar
 }
 
 test "confirming two flanks across a trail brings no warning" with scenarios {
-  with_rows(across_the_trail, trail_width, () => {
-    write_file("confirmed.csv", "left,right\nL1,R1\n")
+  with_files(Files.of_rows(across_the_trail, trail_width, confirmed: "L1,R1\n"), () => {
     expect_pairings("--confirmed confirmed.csv", ["L1,R1,confirmed,,,,"])
   })
 }
@@ -175,11 +204,11 @@ test "one flank may be on both sides of a trail in the same minute" with scenari
     L1,left,female,adult,2026-01-04 21:10,Ford South
     R1,right,female,adult,2026-01-04 23:00,Ford North
     """
-  with_rows(rows, trail_width, () => expect_pairings("", ["L1,R1,possible,1,1,2,"]))
+  with_files(Files.of_rows(rows, trail_width), () => expect_pairings("", ["L1,R1,possible,1,1,2,"]))
 }
 
 test "with no slack, a time without seconds is exact" with scenarios {
-  with_rows(across_the_trail, trail_width, () => {
+  with_files(Files.of_rows(across_the_trail, trail_width), () => {
     excluded = "L1,R1,excluded,,,,impossible travel: 0.008 km in 0s "
       + "from Ford North at 2026-01-04 21:10:00 (line 2) "
       + "to Ford South at 2026-01-04 21:10:00 (line 3)"
@@ -193,7 +222,7 @@ test "the default slack allows a minute's walk, and no more" with scenarios {
     R1,right,female,adult,2026-01-04 21:10,Bank
     R2,right,female,adult,2026-01-04 21:10,Pool
     """
-  with_rows(rows, "Ford,Bank,0.166\nFord,Pool,0.167\nBank,Pool,0.1", () => {
+  with_files(Files.of_rows(rows, "Ford,Bank,0.166\nFord,Pool,0.167\nBank,Pool,0.1"), () => {
     excluded = "L1,R2,excluded,,,,impossible travel: 0.167 km in 0s "
       + "from Ford at 2026-01-04 21:10:00 (line 2) to Pool at 2026-01-04 21:10:00 (line 4)"
     expect_pairings("", ["L1,R1,possible,1,1,2,", excluded])
@@ -210,7 +239,7 @@ test "times with seconds get the minute too, unless another slack replaces it" w
     R1,right,female,adult,2026-01-04 {in_time},Lake
     R2,right,female,adult,2026-01-04 {too_soon},Lake
     """
-  with_rows(rows, "Ford,Lake,5", () => {
+  with_files(Files.of_rows(rows, "Ford,Lake,5"), () => {
     excluded = "L1,R2,excluded,,,,impossible travel: 5 km in {gap} "
       + "from Ford at 2026-01-04 10:00:00 (line 2) to Lake at 2026-01-04 {too_soon} (line 4)"
     expect_pairings(options, ["L1,R1,possible,1,1,2,", excluded])
@@ -222,7 +251,7 @@ test "a distance is used as given, even if a third camera shows a shorter way" w
     L1,left,female,adult,2026-01-04 10:00,Ford
     R1,right,female,adult,2026-01-04 11:00,Lake
     """
-  with_rows(rows, "Ford,Lake,50\nFord,Pass,1\nPass,Lake,1", () => {
+  with_files(Files.of_rows(rows, "Ford,Lake,50\nFord,Pass,1\nPass,Lake,1"), () => {
     excluded = "L1,R1,excluded,,,,impossible travel: 50 km in 1h0m0s "
       + "from Ford at 2026-01-04 10:00:00 (line 2) to Lake at 2026-01-04 11:00:00 (line 3)"
     expect_pairings(either_slack(), [excluded])
@@ -231,7 +260,7 @@ test "a distance is used as given, even if a third camera shows a shorter way" w
 
 test "leaving off the seconds rules out nothing that exact times allow" (seed: u32) with scenarios {
   survey = close_calls.draw(seed)
-  with_rows(survey.full_rows, survey.distance_rows, () => {
+  with_files(Files.of_rows(survey.full_rows, survey.distance_rows), () => {
     exact = run_command("{measured} --pairings --clock-slack 0s")
     if exact.exit_code == 1 { return }  // An identity contradicts itself, so nothing is allowed.
 
@@ -249,25 +278,25 @@ fn possible_pairings(result: CommandResult) -> Set<Text> {
 
 test "a run with no slack given is the same as one with 1m" (seed: u32) with scenarios {
   survey = close_calls.draw(seed)
-  with_rows(each(survey.full_rows, survey.cut_rows), survey.distance_rows, () => {
-    write_file("confirmed.csv", "left,right\nL0,R0\n")
-    for command in [example, "{example} --pairings"] {
+  files = Files.of_rows(
+    each(survey.full_rows, survey.cut_rows),
+    survey.distance_rows,
+    confirmed: "L0,R0\n",
+  )
+  with_files(files, () => {
+    for command in [all_records, "{all_records} --pairings"] {
       expect run_command(command) == run_command("{command} --clock-slack 1m")
     }
   })
 }
 
 test "a journey that only the age classes rule out says so" with scenarios {
-  with_example(() => {
-    write_file(
-      "two.csv",
-      """
-        identity,side,sex,age,time,camera
-        L1,left,,adult,2026-01-01 10:00,Ford
-        R1,right,,subadult,2026-01-01 10:20,Gate
-        """,
-    )
-    result = run_command("two.csv --distances distances.csv --clock-slack 25m --pairings")
+  rows = """
+    L1,left,,adult,2026-01-01 10:00,Ford
+    R1,right,,subadult,2026-01-01 10:20,Gate
+    """
+  with_files(Files.of_rows(rows, "Ford,Gate,6"), () => {
+    result = run_command("{measured} --clock-slack 25m --pairings")
     expect result.stdout.lines()[1]
       == "L1,R1,excluded,,,,impossible travel: 6 km in 20m0s "
         + "from Ford at 2026-01-01 10:00:00 (line 2) to Gate at 2026-01-01 10:20:00 (line 3) "
@@ -276,9 +305,9 @@ test "a journey that only the age classes rule out says so" with scenarios {
 }
 
 test "a confirmed pair that breaks a rule stays together, with a warning" with scenarios {
-  with_example(() => {
-    write_file("confirmed.csv", "left,right\nL1,R4\n")
-    result = run_command("{example} --pairings {either_slack()}")
+  files = Files { ..Files.example(), confirmed: "left,right\nL1,R4\n" }
+  with_files(files, () => {
+    result = run_command("{all_records} --pairings {either_slack()}")
     expect result.exit_code == 0 and result.stdout.contains("L1,R4,confirmed")
     expect result.stderr
       == "flanks: warning: left L1 and right R4 stay together as confirmed, "
@@ -287,7 +316,7 @@ test "a confirmed pair that breaks a rule stays together, with a warning" with s
 }
 
 test "missing distances rule nothing out, with a warning" with scenarios {
-  with_example(() => {
+  with_files(Files.example(), () => {
     result = run_command("photos.csv --pairings {either_slack()}")
     expect result.exit_code == 0 and not result.stdout.contains("travel")
     expect result.stderr
@@ -297,8 +326,8 @@ test "missing distances rule nothing out, with a warning" with scenarios {
 }
 
 test "a group that isn't counted still has its bounds and reasons" with scenarios {
-  with_example(() => {
-    command = "{example} --effort 0 {either_slack()}"
+  with_files(Files.example(), () => {
+    command = "{all_records} --effort 0 {either_slack()}"
     result = run_command(command)
     expect result.exit_code == 3 and result.stdout.starts_with("Animals seen: 6 to 10\n")
     expect result.stdout.contains("Count of ways: not known")
@@ -310,18 +339,17 @@ test "a group that isn't counted still has its bounds and reasons" with scenario
 }
 
 test "no photographs means no animals" with scenarios {
-  with_example(() => {
-    write_file("none.csv", "identity,side,sex,age,time,camera\n")
-    result = run_command("none.csv {either_slack()}")
+  with_files(Files { photos: photos_header }, () => {
+    result = run_command("photos.csv {either_slack()}")
     expect result.exit_code == 0 and result.stdout.starts_with("Animals seen: exactly 0\n")
     expect result.stdout.contains("Best two-sided photograph: none is needed")
   })
 }
 
 test "a mistake in the records names its file and line" with scenarios {
-  with_example(() => {
-    write_file("confirmed.csv", "left,right\nL4,R4\nL4,R5\n")
-    expect run_command(example) == CommandResult {
+  files = Files { ..Files.example(), confirmed: "left,right\nL4,R4\nL4,R5\n" }
+  with_files(files, () => {
+    expect run_command(all_records) == CommandResult {
       exit_code: 1,
       stderr: "flanks: confirmed.csv, line 3: "
         + "left L4 and right R4 are already confirmed, and a flank has one partner\n",
@@ -330,17 +358,17 @@ test "a mistake in the records names its file and line" with scenarios {
 }
 
 test "a mistake in the photographs or the distances names that file" with scenarios {
-  with_example(() => {
+  with_files(Files.example(), () => {
     file = each("photos.csv", "distances.csv")
     write_file(file, "left,right\n")
-    result = run_command(example)
+    result = run_command(all_records)
     expect result.exit_code == 1 and result.stdout.is_empty()
     expect result.stderr.starts_with("flanks: {file}, line 1: there's no column called ")
   })
 }
 
 test "a missing file is never taken for an empty one" with scenarios {
-  with_example(() => {
+  with_files(Files.example(), () => {
     expect run_command(
       each(
         "x",
@@ -353,38 +381,38 @@ test "a missing file is never taken for an empty one" with scenarios {
 }
 
 test "a second file of one kind is refused, so that the first is never left unread" with scenarios {
-  with_example(() => {
+  with_files(Files.example(), () => {
     (option, header) = each(("--confirmed", "left,right\n"), ("--distances", "from,to,km\n"))
     write_file("more.csv", header)
-    expect run_command("{example} {option} more.csv")
+    expect run_command("{all_records} {option} more.csv")
       == CommandResult { exit_code: 2, stderr: "flanks: {option} was given twice (see --help)\n" }
   })
 }
 
 test "the help gives the default slack" with scenarios {
-  with_example(() => {
+  with_files(Files.example(), () => {
     expect run_command("--help").stdout.contains("may disagree, such as 5m (60s by default)\n")
   })
 }
 
 test "assumptions that make no sense are refused" with scenarios {
-  with_example(() => {
+  with_files(Files.example(), () => {
     options = each("--speed 0", "--speed fast", "--clock-slack=-1m", "--adult-from 365")
-    expect run_command("{example} {options}").exit_code == 2
+    expect run_command("{all_records} {options}").exit_code == 2
   })
 }
 
 test "output that's lost is reported" with scenarios {
-  with_example(() => {
-    process = start_command(example + each("", " --plan 1"))
+  with_files(Files.example(), () => {
+    process = start_command(all_records + each("", " --plan 1"))
     process.close_output()
     expect process.wait_for_exit(1m) == 4
   })
 }
 
 test "the example's plan, which needs no effort" with scenarios {
-  with_example(() => {
-    expect run_command("{example} --plan 9 {each("", "--effort 0")}")
+  with_files(Files.example(), () => {
+    expect run_command("{all_records} --plan 9 {each("", "--effort 0")}")
       == CommandResult { stdout: example_plan.utf8_lossy() }
   })
 }
@@ -424,7 +452,7 @@ test "a plan goes by the gap, then the pairings left, then the file" with scenar
       Settles left L1.
       Gap: at most 0. Possible pairings: at most 0.
     """
-  with_rows(rows, "", () => { _ = expect_plan("photos.csv --plan 3", lines) })
+  with_files(Files.of_rows(rows), () => { _ = expect_plan("photos.csv --plan 3", lines) })
 }
 
 test "a survey with no gap needs no camera" with scenarios {
@@ -439,16 +467,15 @@ test "a survey with no gap needs no camera" with scenarios {
 
     No other camera would help.
     """
-  with_rows(rows, "", () => {
-    write_file("confirmed.csv", "left,right\nL1,R1\n")
+  with_files(Files.of_rows(rows, confirmed: "L1,R1\n"), () => {
     expect expect_plan("photos.csv --confirmed confirmed.csv --plan 1", lines) == ""
   })
 }
 
 test "a drawn survey's plan and warnings are the model's" (seed: u32, count: u8) with scenarios {
   survey = drawn.Drawn { ..drawn.draw(seed), sites: Map() }
-  with_drawn(survey, () => {
-    result = run_command("{example} {survey.options()} --plan {count % 5}")
+  with_files(Files.of_drawn(survey), () => {
+    result = run_command("{all_records} {survey.options()} --plan {count % 5}")
     expect result.exit_code == 0
     expect expected.words(result.stdout) == expected.plan(survey, count % 5)
     expect expected.warnings(survey).has(result.stderr)
@@ -456,7 +483,7 @@ test "a drawn survey's plan and warnings are the model's" (seed: u32, count: u8)
 }
 
 test "a wrong option for a plan is named" with scenarios {
-  with_example(() => {
+  with_files(Files.example(), () => {
     (options, named) = each(
       ("--plan 1 --pairings", "--pairings"),
       ("--plan 0 --pairings", "--plan"),
@@ -471,7 +498,7 @@ test "a wrong option for a plan is named" with scenarios {
       ("--plan 1 --since 1/2/2026", "--since"),
       ("--plan 1 --since 2026-02-01T10:00", "--since"),
     )
-    result = run_command("{example} {options}")
+    result = run_command("{all_records} {options}")
     expect result.exit_code == 2 and result.stdout.is_empty() and result.stderr.contains(named)
   })
 }
@@ -489,9 +516,13 @@ test "fixed cameras come first and aren't counted, and a barred one isn't chosen
       Settles right R2, right R5.
       Gap: at most 1. Possible pairings: at most 2.
     """
-  with_example(() => {
-    write_file("sites.csv", "camera,status\nLAKE,barred\nridge,Fixed\nMarsh,fixed\nRidge,fixed\n")
-    expect expect_plan("{example} --plan 1 --sites sites.csv", lines)
+  files = Files {
+    ..Files.example(),
+    sites: "camera,status\nLAKE,barred\nridge,Fixed\nMarsh,fixed\nRidge,fixed\n",
+  }
+
+  with_files(files, () => {
+    expect expect_plan("{all_records} --plan 1 --sites sites.csv", lines)
       == "flanks: warning: the fixed camera Marsh has no photograph, so it's skipped\n"
   })
 }
@@ -523,8 +554,7 @@ test "a plan of 0 weighs the fixed cameras, even one that settles nothing" with 
       Settles nothing.
       Gap: at most 0. Possible pairings: at most 0.
     """
-  with_rows(rows, "", () => {
-    write_file("sites.csv", "camera,status\nGate,fixed\nFord,fixed\nLake,fixed\n")
+  with_files(Files.of_rows(rows, sites: "Gate,fixed\nFord,fixed\nLake,fixed\n"), () => {
     _ = expect_plan("photos.csv --plan 0 --sites sites.csv", lines)
   })
 }
@@ -536,8 +566,8 @@ const two_at_the_ford = """
 
 test "a camera that has only distances is skipped, with one warning" with scenarios {
   status = each("fixed", "barred")
-  with_rows(two_at_the_ford, "Ford,Marsh,2", () => {
-    write_file("sites.csv", "camera,status\nMarsh,{status}\nMARSH,{status}\n")
+  files = Files.of_rows(two_at_the_ford, "Ford,Marsh,2", sites: "Marsh,{status}\nMARSH,{status}\n")
+  with_files(files, () => {
     lines = "Animals seen: 1 to 2\nGap: 1. Possible pairings: 1."
     expect expect_plan("{measured} --plan 0 --sites sites.csv", lines)
       == "flanks: warning: the {status} camera Marsh has no photograph, so it's skipped\n"
@@ -552,8 +582,7 @@ test "a mistake in the sites names its file and line" with scenarios {
     ("Ford,", `line 2: "status" should be fixed or barred, but it's ""`),
     (",fixed", `line 2: "camera" should be a printable name, but it's ""`),
   )
-  with_rows(two_at_the_ford, "", () => {
-    write_file("sites.csv", "camera,status\n{rows}\n")
+  with_files(Files.of_rows(two_at_the_ford, sites: "{rows}\n"), () => {
     expect run_command("photos.csv --plan 1 --sites sites.csv")
       == CommandResult { exit_code: 1, stderr: "flanks: sites.csv, {problem}\n" }
   })
@@ -561,8 +590,8 @@ test "a mistake in the sites names its file and line" with scenarios {
 
 test "a drawn survey's plan with sites is the model's" (seed: u32, count: u8) with scenarios {
   survey = drawn.draw(seed)
-  with_drawn(survey, () => {
-    result = run_command("{example} {survey.options()} --plan {count % 5} --sites sites.csv")
+  with_files(Files.of_drawn(survey), () => {
+    result = run_command("{all_records} {survey.options()} --plan {count % 5} --sites sites.csv")
     expect result.exit_code == 0
     expect expected.words(result.stdout) == expected.plan(survey, count % 5)
     expect result.stderr.count("has no photograph") == expected.skipped_sites(survey)
@@ -588,7 +617,7 @@ test "a camera settles only what it has photographed since midnight on the date"
 
     No other camera would help.
     """
-  with_rows(moved_on, "", () => {
+  with_files(Files.of_rows(moved_on), () => {
     _ = expect_plan("photos.csv --plan 2 --since 2026-02-01", lines)
   })
 }
@@ -602,18 +631,17 @@ test "a fixed camera with only older photographs is listed, with no warning" wit
       Settles nothing.
       Gap: at most 2. Possible pairings: at most 2.
     """
-  with_rows(moved_on, "Ford,Lake,1", () => {
-    write_file("sites.csv", "camera,status\nFord,fixed\n")
+  with_files(Files.of_rows(moved_on, "Ford,Lake,1", sites: "Ford,fixed\n"), () => {
     expect expect_plan("{measured} --plan 0 --sites sites.csv --since 2026-02-01", lines) == ""
   })
 }
 
 test "a drawn survey's plan since a date is the model's" (seed: u32, count: u8) with scenarios {
   survey = drawn.draw(seed)
-  with_drawn(survey, () => {
+  with_files(Files.of_drawn(survey), () => {
     for day, date in drawn.dates {
       options = "--plan {count % 5} --sites sites.csv --since {date}"
-      result = run_command("{example} {survey.options()} {options}")
+      result = run_command("{all_records} {survey.options()} {options}")
       expect result.exit_code == 0
       expect expected.words(result.stdout) == expected.plan(survey, count % 5, day)
     }
@@ -634,13 +662,6 @@ const running_file = """
   """
 const three_routes = "Ford,Lake,11.5\nFord,Gate,6\nLake,Gate,14"
 const february = "--period 2026-02-01..2026-02-28"
-
-fn with_running_file(confirmed_rows: Str, scene: fn()) {
-  with_rows(running_file, three_routes, () => {
-    write_file("confirmed.csv", "left,right\n{confirmed_rows}")
-    scene()
-  })
-}
 
 test "a period's report counts only the tigers that it saw" with scenarios {
   report = """
@@ -685,8 +706,8 @@ test "a period's report counts only the tigers that it saw" with scenarios {
       no possible partner: left L3
 
     """
-  with_running_file("L1,R1\nL5,R3", () => {
-    expect run_command("{example} {february}") == CommandResult { stdout: report }
+  with_files(Files.of_rows(running_file, three_routes, confirmed: "L1,R1\nL5,R3"), () => {
+    expect run_command("{all_records} {february}") == CommandResult { stdout: report }
   })
 }
 
@@ -701,8 +722,8 @@ test "a photograph from outside the period still rules a pairing out" with scena
     L5,R3,confirmed,,,,
 
     """
-  with_running_file("L1,R1\nL5,R3", () => {
-    expect run_command("{example} {february} --pairings") == CommandResult { stdout: pairings }
+  with_files(Files.of_rows(running_file, three_routes, confirmed: "L1,R1\nL5,R3"), () => {
+    expect run_command("{all_records} {february} --pairings") == CommandResult { stdout: pairings }
   })
 }
 
@@ -715,7 +736,7 @@ test "a period of one day is that whole day, with no clock slack" with scenarios
     R3,right,female,adult,2026-02-09 12:00,Ford
     R3,right,female,adult,2026-02-11 12:00,Ford
     """
-  with_rows(rows, "", () => {
+  with_files(Files.of_rows(rows), () => {
     expect_pairings("--clock-slack 5m --period 2026-02-10..2026-02-10", ["L2,R1,possible,1,1,2,"])
   })
 }
@@ -743,8 +764,7 @@ test "a fixed camera that saw only left-out tigers is listed, with no warning" w
 
     No other camera would help.
     """
-  with_rows(two_in_february, three_routes, () => {
-    write_file("sites.csv", "camera,status\nGate,fixed\n")
+  with_files(Files.of_rows(two_in_february, three_routes, sites: "Gate,fixed\n"), () => {
     expect expect_plan("{measured} --sites sites.csv --plan 2 {february}", lines) == ""
   })
 }
@@ -772,8 +792,8 @@ test "a period that saw nothing gives what a file with no photographs does" with
     In no group: 0 animals
 
     """
-  with_running_file("L1,R1\nL5,R3", () => {
-    command = "{example} --period 2027-01-01..2027-12-31"
+  with_files(Files.of_rows(running_file, three_routes, confirmed: "L1,R1\nL5,R3"), () => {
+    command = "{all_records} --period 2027-01-01..2027-12-31"
     expect run_command(command) == CommandResult { stdout: report }
 
     write_file("none.csv", photos_header)
@@ -789,7 +809,7 @@ test "a mistake outside the period is refused as it is without one" with scenari
     L1,left,male,adult,2025-12-12 02:15,Ford
     R1,right,female,adult,2026-02-15 03:00,Ford
     """
-  with_rows(rows, "", () => {
+  with_files(Files.of_rows(rows), () => {
     result = run_command("photos.csv {february}")
     expect result.exit_code == 1 and result.stdout.is_empty() and result.stderr.contains("line 3")
     expect result == run_command("photos.csv")
@@ -797,19 +817,20 @@ test "a mistake outside the period is refused as it is without one" with scenari
 }
 
 test "a mistake in a left-out tiger's confirmed pairs is still refused" with scenarios {
-  with_running_file(each("L1,R1\nL2,R1", "L1,R9"), () => {
-    result = run_command("{example} {february}")
-    expect result.exit_code == 1 and result == run_command(example)
+  files = Files.of_rows(running_file, three_routes, confirmed: each("L1,R1\nL2,R1", "L1,R9"))
+  with_files(files, () => {
+    result = run_command("{all_records} {february}")
+    expect result.exit_code == 1 and result == run_command(all_records)
   })
 }
 
 test "a confirmed pair stays together when the period saw just one of its flanks" with scenarios {
-  with_running_file("L4,R4\nL2,R2", () => {
-    report = run_command("{example} {february}").stdout
+  with_files(Files.of_rows(running_file, three_routes, confirmed: "L4,R4\nL2,R2"), () => {
+    report = run_command("{all_records} {february}").stdout
     expect report.starts_with("Period: 2026-02-01 to 2026-02-28. Identities left out: 2.\n")
     expect report.contains("Animals seen: 4 to 5\n")
       and report.contains("confirmed: L4+R4, L2+R2\n")
-    expect possible_pairings(run_command("{example} {february} --pairings")).keys() == ["L5,R3"]
+    expect possible_pairings(run_command("{all_records} {february} --pairings")).keys() == ["L5,R3"]
   })
 }
 
@@ -823,15 +844,14 @@ test "a fixed camera is listed even if the period saw nothing" with scenarios {
       Settles nothing.
       Gap: at most 0. Possible pairings: at most 0.
     """
-  with_rows(two_in_february, three_routes, () => {
-    write_file("sites.csv", "camera,status\nGate,fixed\n")
+  with_files(Files.of_rows(two_in_february, three_routes, sites: "Gate,fixed\n"), () => {
     command = "{measured} --sites sites.csv --plan 0 --period 2027-01-01..2027-01-01"
     expect expect_plan(command, lines) == ""
   })
 }
 
 test "a wrong period is named" with scenarios {
-  with_example(() => {
+  with_files(Files.example(), () => {
     options = each(
       "--period 2026-02-28..2026-02-01",
       "--period 2026-02-01..2026-02-30",
@@ -851,13 +871,13 @@ fn drawn_period(whole: drawn.Drawn, choice: u8) -> (Text, Text, drawn.Drawn) {
   (first, last) = [(0, 0), (1, 1), (2, 2), (0, 1), (1, 2), (0, 2)][choice % 6]
   (from, to, rest) = (drawn.dates[first], drawn.dates[last], whole.during(first, last))
   heading = "Period: {from} to {to}. Identities left out: {rest.left_out.size}."
-  ("{example} {whole.options()} --period {from}..{to}", heading, rest)
+  ("{all_records} {whole.options()} --period {from}..{to}", heading, rest)
 }
 
 test "a drawn period's report and pairings are the model's" (seed: u32, days: u8) with scenarios {
   whole = drawn.draw(seed)
   (command, heading, rest) = drawn_period(whole, days)
-  with_drawn(whole, () => {
+  with_files(Files.of_drawn(whole), () => {
     result = run_command(command)
     expect result.exit_code == 0 and expected.warnings(whole).has(result.stderr)
     expect expected.words(result.stdout) == "{heading} {expected.report(rest, result.stdout)}"
@@ -869,7 +889,7 @@ test "a drawn period's report and pairings are the model's" (seed: u32, days: u8
 test "a drawn period's plan is the model's" (seed: u32, days: u8, count: u8) with scenarios {
   whole = drawn.draw(seed)
   (command, heading, rest) = drawn_period(whole, days)
-  with_drawn(whole, () => {
+  with_files(Files.of_drawn(whole), () => {
     for day, since in ["", "--since {drawn.dates[1]}", "--since {drawn.dates[2]}"] {
       result = run_command("{command} --plan {count % 5} --sites sites.csv {since}")
       expect result.exit_code == 0
@@ -888,13 +908,15 @@ fn placeholder_refusal(line: Int, name: Str) -> CommandResult {
 }
 
 test "a placeholder isn't counted as a tiger" with scenarios {
-  with_rows("L1,left,,,2026-02-01 10:00,Ford\nUnknown,left,,,2026-02-02 10:00,Ford\n", "", () => {
+  rows = "L1,left,,,2026-02-01 10:00,Ford\nUnknown,left,,,2026-02-02 10:00,Ford\n"
+  with_files(Files.of_rows(rows), () => {
     expect run_command("photos.csv") == placeholder_refusal(3, "Unknown")
   })
 }
 
 test "a placeholder is refused even outside the period" with scenarios {
-  with_rows("??,right,,,2026-01-05 22:00,Ford\nL1,left,,,2026-02-01 10:00,Ford\n", "", () => {
+  rows = "??,right,,,2026-01-05 22:00,Ford\nL1,left,,,2026-02-01 10:00,Ford\n"
+  with_files(Files.of_rows(rows), () => {
     expect run_command("photos.csv {february}") == placeholder_refusal(2, "??")
   })
 }
@@ -913,9 +935,9 @@ test "a placeholder gets any survey refused, however it's typed" (seed: u32) wit
   (name, line) = (slips.placeholder(edit rng), survey.photos_csv.count("\n") + 1)
   side = ["left", "right"][rng.below(2)]
   survey.photos_csv += "Ford,{side},{drawn.paste(name, edit rng)},,,,{drawn.dates[0]} 10:00\n"
-  with_drawn(survey, () => {
+  with_files(Files.of_drawn(survey), () => {
     for output in every_output {
-      expect run_command("{example} {survey.options()} {output}")
+      expect run_command("{all_records} {survey.options()} {output}")
         == after_warnings(survey, placeholder_refusal(line, unicode.trim(name)))
     }
   })
@@ -925,8 +947,7 @@ test "a placeholder may be a camera's name, or part of a tiger's" (seed: u32) wi
   var rng = random.new(seed)
   name = slips.placeholder(edit rng)
   rows = "{name} 2,left,,,2026-02-01 10:00,{name}\nT{name},right,,,2026-02-01 10:30,Ford\n"
-  with_rows(rows, "{name},Ford,20", () => {
-    write_file("sites.csv", "camera,status\n{name},fixed\n")
+  with_files(Files.of_rows(rows, "{name},Ford,20", sites: "{name},fixed\n"), () => {
     result = run_command("{measured} --plan 0 --sites sites.csv")
     expect result.exit_code == 0 and result.stderr.is_empty()
     expect result.stdout.starts_with("Animals seen: exactly 2\n")
@@ -972,7 +993,7 @@ test "one tiger typed two ways is kept as two, with a warning" with scenarios {
     t 01,left,,,2026-02-02 10:00,Ford
     Unknown 2,left,,,2026-02-03 10:00,unknown
     """
-  with_rows(rows, "", () => {
+  with_files(Files.of_rows(rows), () => {
     expect run_command("photos.csv") == CommandResult {
       stdout: report_of_lefts(["T-1", "t 01", "Unknown 2"]),
       stderr: "flanks: warning: these left identities look alike, "
@@ -983,7 +1004,7 @@ test "one tiger typed two ways is kept as two, with a warning" with scenarios {
 
 test "each set of look-alikes gets one warning, and stays apart" (seed: u32) with scenarios {
   (rows, identities, warned) = slips.look_alikes(seed)
-  with_rows(rows, "", () => {
+  with_files(Files.of_rows(rows), () => {
     expect run_command("photos.csv").stdout.starts_with("Animals seen: exactly {identities}\n")
     for output in every_output {
       result = run_command("photos.csv {output}")
@@ -1001,8 +1022,9 @@ fn status_refusal(line: Int, status: Str) -> CommandResult {
 }
 
 test "a rejected pair isn't taken as confirmed" with scenarios {
-  with_rows("L1,left,,,2026-02-01 10:00,Ford\nR1,right,,,2026-02-02 10:00,Ford\n", "", () => {
-    write_file("confirmed.csv", "left,right,status\nL1,R1,rejected\n")
+  rows = "L1,left,,,2026-02-01 10:00,Ford\nR1,right,,,2026-02-02 10:00,Ford\n"
+  files = Files { ..Files.of_rows(rows), confirmed: "left,right,status\nL1,R1,rejected\n" }
+  with_files(files, () => {
     expect run_command("photos.csv --confirmed confirmed.csv") == status_refusal(2, "rejected")
   })
 }
@@ -1018,8 +1040,8 @@ test "a pair whose status is confirmed is one tiger" with scenarios {
       1 confirmed, 0 possible, 1 excluded.
       Excluded: 0 by sex, 0 by age, 0 by travel, 1 by a confirmed pair.
     """
-  with_rows(rows, "", () => {
-    write_file("confirmed.csv", "left,right,Status\nL1,R1, Confirmed\n")
+  files = Files { ..Files.of_rows(rows), confirmed: "left,right,Status\nL1,R1, Confirmed\n" }
+  with_files(files, () => {
     expect run_command("photos.csv --confirmed confirmed.csv {february}") == CommandResult {
       stdout: "Period: 2026-02-01 to 2026-02-28. Identities left out: 0.\n"
         + certain_report(2, pairings, "confirmed: L1+R1\n  no possible partner: left L2"),
@@ -1030,8 +1052,8 @@ test "a pair whose status is confirmed is one tiger" with scenarios {
 test "no pair is confirmed against its own status" (seed: u32) with scenarios {
   survey = drawn.draw(seed)
   (file, doubted) = slips.with_statuses(survey, seed)
-  with_drawn(survey, () => {
-    commands = every_output.map(output => "{example} {survey.options()} {output}")
+  with_files(Files.of_drawn(survey), () => {
+    commands = every_output.map(output => "{all_records} {survey.options()} {output}")
     without = commands.map(command => run_command(command))
     write_file("confirmed.csv", file)
     for at, command in commands {
@@ -1053,8 +1075,7 @@ const ditto_marks = """
   """
 
 test "ditto marks don't lose a tiger without a warning" with scenarios {
-  with_example(() => {
-    write_file("photos.csv", ditto_marks)
+  with_files(Files { photos: ditto_marks }, () => {
     expect run_command("photos.csv") == CommandResult {
       stdout: report_of_lefts(["L1", "L2"]),
       stderr: "flanks: warning: photos.csv: lines 3 to 4 were read as one row\n",
@@ -1063,8 +1084,7 @@ test "ditto marks don't lose a tiger without a warning" with scenarios {
 }
 
 test "ditto marks get their warning even if a CR alone is between them" with scenarios {
-  with_example(() => {
-    write_file("photos.csv", ditto_marks.replace("\nL3", "\rL3"))
+  with_files(Files { photos: ditto_marks.replace("\nL3", "\rL3") }, () => {
     expect run_command("photos.csv").stderr
       == "flanks: warning: photos.csv: lines 3 to 4 were read as one row\n"
   })
@@ -1075,10 +1095,8 @@ test "ditto marks get their warning before a refusal that they cause" with scena
     ("", "confirmed.csv, line 2: there's no photograph of left L3"),
     ("L4,left,,,2026-02-04 10:00,Ford,\"\n", "photos.csv, line 5: a quote isn't closed"),
   )
-  with_example(() => {
-    write_file("photos.csv", ditto_marks + more)
-    write_file("confirmed.csv", "left,right\nL3,R1\n")
-    expect run_command(example) == CommandResult {
+  with_files(Files { photos: ditto_marks + more, confirmed: "left,right\nL3,R1\n" }, () => {
+    expect run_command("photos.csv --confirmed confirmed.csv") == CommandResult {
       exit_code: 1,
       stderr: "flanks: warning: photos.csv: lines 3 to 4 were read as one row\nflanks: {refusal}\n",
     }
@@ -1087,17 +1105,11 @@ test "ditto marks get their warning before a refusal that they cause" with scena
 
 test "no line of any file joins another row without a warning" (seed: u32) with scenarios {
   var rng = random.new(seed), warned = ""
-  files: List<(Text, Text)> = [
-    ("photos.csv", photos.utf8_lossy()),
-    ("distances.csv", distances.utf8_lossy()),
-    ("confirmed.csv", confirmed.utf8_lossy()),
-    ("sites.csv", "camera,status\nGate,fixed\nLake,barred\n"),
-  ]
-  command = "{example} --plan 2 --sites sites.csv {each("", february)}"
-  with_example(() => {
-    for (name, text) in files { write_file(name, text) }
+  files = Files { ..Files.example(), sites: "camera,status\nGate,fixed\nLake,barred\n" }
+  command = "{all_records} --plan 2 --sites sites.csv {each("", february)}"
+  with_files(files, () => {
     without = run_command(command)
-    for (name, text) in files {
+    for (name, text) in files.by_name() {
       noted = slips.with_notes(text, edit rng)
       write_file(name, noted)
       warned += expected.long_rows(name, noted)
@@ -1121,8 +1133,9 @@ test "a pasted name doesn't get the file refused" with scenarios {
       Excluded: 0 by sex, 0 by age, 1 by travel, 2 by a confirmed pair.
     """
   ungrouped = "confirmed: Broken Tail+R2\n  no possible partner: left T1, right R1"
-  with_rows(rows, "Old Ford,Lake\u{200f},20\n", () => {
-    write_file("confirmed.csv", "left,right\nBroken Tail,\u{200e}R2\n")
-    expect run_command(example) == CommandResult { stdout: certain_report(3, pairings, ungrouped) }
+  files = Files.of_rows(rows, "Old Ford,Lake\u{200f},20\n", confirmed: "Broken Tail,\u{200e}R2\n")
+  with_files(files, () => {
+    expect run_command(all_records)
+      == CommandResult { stdout: certain_report(3, pairings, ungrouped) }
   })
 }

@@ -14,8 +14,9 @@ run_once() {
   [ "$code" = "$expected" ] || { echo "$*: exit code $code, not $expected: $(cat err)"; exit 1; }
 }
 
-# Runs with no slack and then with the default. No survey here has a close call, so the two outputs
-# may differ only in the slack that they name.
+# Runs twice, with no slack and then with the default. The default is what users get, but its extra
+# minute could hide a slip in how exact times are judged. No survey here has a close call, so the
+# two outputs may differ only in the slack that they name.
 expect_exit() {
   run_once "$@" --clock-slack 0s
   sed 's/clocks within [^,]*//' out > exact
