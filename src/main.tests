@@ -473,12 +473,25 @@ test "a survey with no gap needs no camera" with scenarios {
 }
 
 test "a drawn survey's plan and warnings are the model's" (seed: u32, count: u8) with scenarios {
-  survey = drawn.Drawn { ..drawn.draw(seed), sites: Map() }
-  with_files(Files.of_drawn(survey), () => {
-    result = run_command("{all_records} {survey.options()} --plan {count % 5}")
-    expect result.exit_code == 0
-    expect expected.words(result.stdout) == expected.plan(survey, count % 5)
-    expect expected.warnings(survey).has(result.stderr)
+  with_sites = drawn.draw(seed)
+
+  // Each run's options, the survey that the model is given, and the first day that settles flanks.
+  var runs: List<(Text, drawn.Drawn, Int)> = [
+    ("", drawn.Drawn { ..with_sites, sites: Map() }, 0),
+    ("--sites sites.csv", with_sites, 0),
+  ]
+  for day, date in drawn.dates {
+    runs.push(("--sites sites.csv --since {date}", with_sites, day))
+  }
+
+  with_files(Files.of_drawn(with_sites), () => {
+    for (options, survey, first_day) in runs {
+      result = run_command("{all_records} {survey.options()} --plan {count % 5} {options}")
+      expect result.exit_code == 0
+      expect expected.words(result.stdout) == expected.plan(survey, count % 5, first_day)
+      expect result.stderr.count("has no photograph") == expected.skipped_sites(survey)
+      if survey.sites.is_empty() { expect expected.warnings(survey).has(result.stderr) }
+    }
   })
 }
 
@@ -588,16 +601,6 @@ test "a mistake in the sites names its file and line" with scenarios {
   })
 }
 
-test "a drawn survey's plan with sites is the model's" (seed: u32, count: u8) with scenarios {
-  survey = drawn.draw(seed)
-  with_files(Files.of_drawn(survey), () => {
-    result = run_command("{all_records} {survey.options()} --plan {count % 5} --sites sites.csv")
-    expect result.exit_code == 0
-    expect expected.words(result.stdout) == expected.plan(survey, count % 5)
-    expect result.stderr.count("has no photograph") == expected.skipped_sites(survey)
-  })
-}
-
 const moved_on = """
   L1,left,female,adult,2026-01-10 21:00,Ford
   L2,left,male,adult,2026-01-31 23:59,Ford
@@ -633,18 +636,6 @@ test "a fixed camera with only older photographs is listed, with no warning" wit
     """
   with_files(Files.of_rows(moved_on, "Ford,Lake,1", sites: "Ford,fixed\n"), () => {
     expect expect_plan("{measured} --plan 0 --sites sites.csv --since 2026-02-01", lines) == ""
-  })
-}
-
-test "a drawn survey's plan since a date is the model's" (seed: u32, count: u8) with scenarios {
-  survey = drawn.draw(seed)
-  with_files(Files.of_drawn(survey), () => {
-    for day, date in drawn.dates {
-      options = "--plan {count % 5} --sites sites.csv --since {date}"
-      result = run_command("{all_records} {survey.options()} {options}")
-      expect result.exit_code == 0
-      expect expected.words(result.stdout) == expected.plan(survey, count % 5, day)
-    }
   })
 }
 
