@@ -1,19 +1,19 @@
 // These tests run the real main on a simulated machine.
 import random
 import unicode
-import server/scenarios { CommandResult, run_command, start_command, write_file }
+import server/scenarios { CommandResult, run_command, write_file }
 import ./close_calls
 import ./drawn
 import ./expected
 import ./slips
+import ./command/outputs {
+  after_warnings, certain_report, expect_pairings, expect_plan, possible_pairings, report_of_lefts,
+}
 
 const example_photos: [u8] = embed "../example/photos.csv"
 const example_distances: [u8] = embed "../example/distances.csv"
 const example_confirmed: [u8] = embed "../example/confirmed.csv"
-const example_report: [u8] = embed "../example/report.txt"
-const example_pairings: [u8] = embed "../example/pairings.csv"
 const example_plan: [u8] = embed "../example/plan.txt"
-
 pub const photos_header = "identity,side,sex,age,time,camera\n"
 
 // The whole text of each file that's on the machine.
@@ -74,76 +74,27 @@ pub fn with_files(files: Files, scene: fn()) {
 
 // The usual starts of a command, whichever survey is in the files.
 pub const measured = "photos.csv --distances distances.csv"
+
 pub const all_records = "photos.csv --distances distances.csv --confirmed confirmed.csv"
+pub const february = "--period 2026-02-01..2026-02-28"
+
+// Each kind of output, and a period that leaves out every drawn tiger.
+pub const every_output: List<Text> = [
+  "",
+  "--pairings",
+  "--plan 2",
+  "--period 2020-01-01..2020-01-01",
+]
 
 // Runs a test twice, for an answer that mustn't depend on the slack. The default is what users get,
 // but its extra minute could hide a slip in how exact times are judged, which `0s` would show.
 pub fn either_slack() -> Str { each("", "--clock-slack 0s") }
 
-test "the example's report" with scenarios {
-  with_files(Files.example(), () => {
-    expect run_command(all_records) == CommandResult { stdout: example_report.utf8_lossy() }
-  })
-}
-
-test "the example's report with no slack" with scenarios {
-  with_files(Files.example(), () => {
-    report = example_report.utf8_lossy().replace("clocks within 1m0s", "clocks within 0s")
-    expect run_command("{all_records} --clock-slack 0s") == CommandResult { stdout: report }
-  })
-}
-
-test "the example's pairings" with scenarios {
-  with_files(Files.example(), () => {
-    expect run_command("{all_records} --pairings {either_slack()}")
-      == CommandResult { stdout: example_pairings.utf8_lossy() }
-  })
-}
-
-test "a drawn survey's pairings and warnings are the model's" (seed: u32) with scenarios {
-  survey = drawn.draw(seed)
-  with_files(Files.of_drawn(survey), () => {
-    result = run_command("{all_records} {survey.options()} --pairings")
-    expect result.exit_code == 0 and result.stdout == expected.pairings(survey)
-    expect expected.warnings(survey).has(result.stderr)
-  })
-}
-
-test "a drawn survey's report is the model's" (seed: u32) with scenarios {
-  survey = drawn.draw(seed)
-  with_files(Files.of_drawn(survey), () => {
-    result = run_command("{all_records} {survey.options()}")
-    expect result.exit_code == 0
-    expect expected.words(result.stdout) == expected.report(survey, result.stdout)
-  })
-}
-
-test "each assumption reaches the rules" with scenarios {
-  with_files(Files.example(), () => {
-    (options, row) = each(
-      ("--speed 23 --clock-slack 0s", "L1,R1,possible"),
-      ("--speed 22.9 --clock-slack 0s", "L1,R1,excluded"),
-      ("--speed 22.259", "L1,R1,possible"),
-      ("--speed 22.258", "L1,R1,excluded"),
-      ("--clock-slack 39m", "L1,R1,possible"),
-      ("--clock-slack 38m", "L1,R1,excluded"),
-      ("--adult-from 370 {either_slack()}", "L5,R5,excluded"),
-      ("--subadult-from 725 {either_slack()}", "L5,R5,excluded"),
-    )
-    expect run_command("{all_records} --pairings {options}").stdout.contains(row)
-  })
-}
-
-fn expect_pairings(options: Str, rows: [Text]) {
-  expect run_command("{measured} --pairings {options}") == CommandResult {
-    stdout: "left,right,status,group,count_of_ways,out_of,reason\n{rows.join("\n")}\n",
-  }
-}
-
 const across_the_trail = """
   L1,left,female,adult,2026-01-04 21:10,Ford North
   R1,right,female,adult,2026-01-04 21:10,Ford South
   """
+
 const trail_width = "Ford North,Ford South,0.008"
 
 test "two flanks across a trail in the same minute may be one tiger" with scenarios {
@@ -271,11 +222,6 @@ test "leaving off the seconds rules out nothing that exact times allow" (seed: u
   })
 }
 
-fn possible_pairings(result: CommandResult) -> Set<Text> {
-  rows = result.stdout.lines().filter(row => row.contains(",possible,"))
-  Set.of(rows.map(row => copy row.cut_text(",possible,").0))
-}
-
 test "a run with no slack given is the same as one with 1m" (seed: u32) with scenarios {
   survey = close_calls.draw(seed)
   files = Files.of_rows(
@@ -325,27 +271,6 @@ test "missing distances rule nothing out, with a warning" with scenarios {
   })
 }
 
-test "a group that isn't counted still has its bounds and reasons" with scenarios {
-  with_files(Files.example(), () => {
-    command = "{all_records} --effort 0 {either_slack()}"
-    result = run_command(command)
-    expect result.exit_code == 3 and result.stdout.starts_with("Animals seen: 6 to 10\n")
-    expect result.stdout.contains("Count of ways: not known")
-    expect result.stdout.contains("Best two-sided photograph: not known")
-    expect result.stdout.contains("Group 1: 3 to 6 animals, not counted")
-    expect result.stderr == "flanks: a group is too tangled to count with --effort 0\n"
-    expect run_command("{command} --pairings").stdout.contains("impossible travel")
-  })
-}
-
-test "no photographs means no animals" with scenarios {
-  with_files(Files { photos: photos_header }, () => {
-    result = run_command("photos.csv {either_slack()}")
-    expect result.exit_code == 0 and result.stdout.starts_with("Animals seen: exactly 0\n")
-    expect result.stdout.contains("Best two-sided photograph: none is needed")
-  })
-}
-
 test "a mistake in the records names its file and line" with scenarios {
   files = Files { ..Files.example(), confirmed: "left,right\nL4,R4\nL4,R5\n" }
   with_files(files, () => {
@@ -380,48 +305,11 @@ test "a missing file is never taken for an empty one" with scenarios {
   })
 }
 
-test "a second file of one kind is refused, so that the first is never left unread" with scenarios {
-  with_files(Files.example(), () => {
-    (option, header) = each(("--confirmed", "left,right\n"), ("--distances", "from,to,km\n"))
-    write_file("more.csv", header)
-    expect run_command("{all_records} {option} more.csv")
-      == CommandResult { exit_code: 2, stderr: "flanks: {option} was given twice (see --help)\n" }
-  })
-}
-
-test "the help gives the default slack" with scenarios {
-  with_files(Files.example(), () => {
-    expect run_command("--help").stdout.contains("may disagree, such as 5m (60s by default)\n")
-  })
-}
-
-test "assumptions that make no sense are refused" with scenarios {
-  with_files(Files.example(), () => {
-    options = each("--speed 0", "--speed fast", "--clock-slack=-1m", "--adult-from 365")
-    expect run_command("{all_records} {options}").exit_code == 2
-  })
-}
-
-test "output that's lost is reported" with scenarios {
-  with_files(Files.example(), () => {
-    process = start_command(all_records + each("", " --plan 1"))
-    process.close_output()
-    expect process.wait_for_exit(1m) == 4
-  })
-}
-
 test "the example's plan, which needs no effort" with scenarios {
   with_files(Files.example(), () => {
     expect run_command("{all_records} --plan 9 {each("", "--effort 0")}")
       == CommandResult { stdout: example_plan.utf8_lossy() }
   })
-}
-
-// `lines` is all that comes before the caution. Returns the warnings.
-fn expect_plan(command: Str, lines: Str) -> Text {
-  result = run_command(command)
-  expect result.exit_code == 0 and result.stdout == "{lines}\n\n{expected.plan_caution}"
-  result.stderr
 }
 
 test "a plan goes by the gap, then the pairings left, then the file" with scenarios {
@@ -492,27 +380,6 @@ test "a drawn survey's plan and warnings are the model's" (seed: u32, count: u8)
       expect result.stderr.count("has no photograph") == expected.skipped_sites(survey)
       if survey.sites.is_empty() { expect expected.warnings(survey).has(result.stderr) }
     }
-  })
-}
-
-test "a wrong option for a plan is named" with scenarios {
-  with_files(Files.example(), () => {
-    (options, named) = each(
-      ("--plan 1 --pairings", "--pairings"),
-      ("--plan 0 --pairings", "--plan"),
-      ("--plan -1", "--plan"),
-      ("--plan 1.5", "--plan"),
-      ("--plan many", "--plan"),
-      ("--plan", "--plan"),
-      ("--plan 1 --plan 2", "--plan"),
-      ("--sites sites.csv", "--sites"),
-      ("--since 2026-02-01", "--since"),
-      ("--plan 1 --since 2026-02-30", "--since"),
-      ("--plan 1 --since 1/2/2026", "--since"),
-      ("--plan 1 --since 2026-02-01T10:00", "--since"),
-    )
-    result = run_command("{all_records} {options}")
-    expect result.exit_code == 2 and result.stdout.is_empty() and result.stderr.contains(named)
   })
 }
 
@@ -651,8 +518,8 @@ const running_file = """
   R3,right,female,adult,2026-02-20 22:00,Gate
   R4,right,unknown,adult,2026-03-02 20:25,Lake
   """
+
 const three_routes = "Ford,Lake,11.5\nFord,Gate,6\nLake,Gate,14"
-const february = "--period 2026-02-01..2026-02-28"
 
 test "a period's report counts only the tigers that it saw" with scenarios {
   report = """
@@ -841,21 +708,6 @@ test "a fixed camera is listed even if the period saw nothing" with scenarios {
   })
 }
 
-test "a wrong period is named" with scenarios {
-  with_files(Files.example(), () => {
-    options = each(
-      "--period 2026-02-28..2026-02-01",
-      "--period 2026-02-01..2026-02-30",
-      "--period 2026-02-01",
-      "--period=",
-      "--period",
-      "{february} {february}",
-    )
-    result = run_command("photos.csv {options}")
-    expect result.exit_code == 2 and result.stdout.is_empty() and result.stderr.contains("--period")
-  })
-}
-
 // One of the six periods that the drawn dates allow. Returns the command, the first line that it
 // should print, and what's left of the survey.
 fn drawn_period(whole: drawn.Drawn, choice: u8) -> (Text, Text, drawn.Drawn) {
@@ -912,15 +764,6 @@ test "a placeholder is refused even outside the period" with scenarios {
   })
 }
 
-// Each kind of output, and a period that leaves out every drawn tiger.
-const every_output: List<Text> = ["", "--pairings", "--plan 2", "--period 2020-01-01..2020-01-01"]
-
-// A drawn survey's long notes get their warnings before any refusal.
-fn after_warnings(survey: drawn.Drawn, refusal: CommandResult) -> CommandResult {
-  warned = expected.long_rows("photos.csv", survey.photos_csv)
-  CommandResult { ..refusal, stderr: warned + refusal.stderr }
-}
-
 test "a placeholder gets any survey refused, however it's typed" (seed: u32) with scenarios {
   var rng = random.new(seed), survey = drawn.draw(seed)
   (name, line) = (slips.placeholder(edit rng), survey.photos_csv.count("\n") + 1)
@@ -943,39 +786,6 @@ test "a placeholder may be a camera's name, or part of a tiger's" (seed: u32) wi
     expect result.exit_code == 0 and result.stderr.is_empty()
     expect result.stdout.starts_with("Animals seen: exactly 2\n")
   })
-}
-
-// The whole report of a survey with no possible pairing, given the lines that aren't always alike.
-fn certain_report(animals: Int, pairings: Str, ungrouped: Str) -> Text {
-  """
-    Animals seen: exactly {animals}
-
-    Count of ways: 1
-      animals  count of ways
-            {animals}              1
-      These are counts of the ways that the records can be joined. The ways aren't
-      equally likely, so this is not a probability or a population estimate.
-
-    Best two-sided photograph: none is needed
-
-    {pairings}
-      Run with --pairings for the reason behind each exclusion.
-      Assumed: travel at up to 10 km/h, clocks within 1m0s, subadult from 365 days,
-      adult from 730 days.
-
-    In no group: {animals} animals
-      {ungrouped}
-
-    """
-}
-
-fn report_of_lefts(names: [Text]) -> Text {
-  pairings = """
-    Pairings of {names.size} left and 0 right identities
-      0 confirmed, 0 possible, 0 excluded.
-      Excluded: 0 by sex, 0 by age, 0 by travel, 0 by a confirmed pair.
-    """
-  certain_report(names.size, pairings, "no possible partner: left {names.join(", left ")}")
 }
 
 test "one tiger typed two ways is kept as two, with a warning" with scenarios {
