@@ -1,0 +1,94 @@
+// Files that are missing or wrong, and rows that run over several lines.
+import random
+import server/scenarios { CommandResult, run_command, write_file }
+import ../expected
+import ../main { Files, all_records, february, with_files }
+import ../slips
+import ./outputs { report_of_lefts }
+
+test "a missing file is never taken for an empty one" with scenarios {
+  with_files(Files.example(), () => {
+    expect run_command(
+      each(
+        "x",
+        "photos.csv --distances x",
+        "photos.csv --confirmed x",
+        "photos.csv --plan 1 --sites x",
+      )
+    ) == CommandResult { exit_code: 2, stderr: "flanks: \"x\": no such file or folder\n" }
+  })
+}
+
+test "a mistake in the records names its file and line" with scenarios {
+  files = Files { ..Files.example(), confirmed: "left,right\nL4,R4\nL4,R5\n" }
+  with_files(files, () => {
+    expect run_command(all_records) == CommandResult {
+      exit_code: 1,
+      stderr: "flanks: confirmed.csv, line 3: "
+        + "left L4 and right R4 are already confirmed, and a flank has one partner\n",
+    }
+  })
+}
+
+test "a mistake in the photographs or the distances names that file" with scenarios {
+  with_files(Files.example(), () => {
+    file = each("photos.csv", "distances.csv")
+    write_file(file, "left,right\n")
+    result = run_command(all_records)
+    expect result.exit_code == 1 and result.stdout.is_empty()
+    expect result.stderr.starts_with("flanks: {file}, line 1: there's no column called ")
+  })
+}
+
+const ditto_marks = """
+  identity,side,sex,age,time,camera,notes
+  L1,left,,,2026-02-01 10:00,Ford,limps
+  L2,left,,,2026-02-02 10:00,Ford,"
+  L3,left,,,2026-02-03 10:00,Ford,"
+
+  """
+
+test "ditto marks don't lose a tiger without a warning" with scenarios {
+  with_files(Files { photos: ditto_marks }, () => {
+    expect run_command("photos.csv") == CommandResult {
+      stdout: report_of_lefts(["L1", "L2"]),
+      stderr: "flanks: warning: photos.csv: lines 3 to 4 were read as one row\n",
+    }
+  })
+}
+
+test "ditto marks get their warning even if a CR alone is between them" with scenarios {
+  with_files(Files { photos: ditto_marks.replace("\nL3", "\rL3") }, () => {
+    expect run_command("photos.csv").stderr
+      == "flanks: warning: photos.csv: lines 3 to 4 were read as one row\n"
+  })
+}
+
+test "ditto marks get their warning before a refusal that they cause" with scenarios {
+  (more, refusal) = each(
+    ("", "confirmed.csv, line 2: there's no photograph of left L3"),
+    ("L4,left,,,2026-02-04 10:00,Ford,\"\n", "photos.csv, line 5: a quote isn't closed"),
+  )
+  with_files(Files { photos: ditto_marks + more, confirmed: "left,right\nL3,R1\n" }, () => {
+    expect run_command("photos.csv --confirmed confirmed.csv") == CommandResult {
+      exit_code: 1,
+      stderr: "flanks: warning: photos.csv: lines 3 to 4 were read as one row\nflanks: {refusal}\n",
+    }
+  })
+}
+
+test "no line of any file joins another row without a warning" (seed: u32) with scenarios {
+  var rng = random.new(seed), warned = ""
+  files = Files { ..Files.example(), sites: "camera,status\nGate,fixed\nLake,barred\n" }
+  command = "{all_records} --plan 2 --sites sites.csv {each("", february)}"
+  with_files(files, () => {
+    without = run_command(command)
+    for (name, text) in files.by_name() {
+      noted = slips.with_notes(text, edit rng)
+      write_file(name, noted)
+      warned += expected.long_rows(name, noted)
+    }
+
+    expect run_command(command) == CommandResult { stdout: without.stdout, stderr: warned }
+  })
+}
