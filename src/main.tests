@@ -6,6 +6,7 @@ import ./drawn
 const example_photos: [u8] = embed "../example/photos.csv"
 const example_distances: [u8] = embed "../example/distances.csv"
 const example_confirmed: [u8] = embed "../example/confirmed.csv"
+
 pub const photos_header = "identity,side,sex,age,time,camera\n"
 
 // The whole text of each file that's on the machine.
@@ -66,8 +67,8 @@ pub fn with_files(files: Files, scene: fn()) {
 
 // The usual starts of a command, whichever survey is in the files.
 pub const measured = "photos.csv --distances distances.csv"
-
 pub const all_records = "photos.csv --distances distances.csv --confirmed confirmed.csv"
+
 pub const february = "--period 2026-02-01..2026-02-28"
 
 // Each kind of output, and a period that leaves out every drawn tiger.

@@ -16,6 +16,26 @@ test "a confirmed pair that breaks a rule stays together, with a warning" with s
   })
 }
 
+test "a confirmed pair that breaks a rule still excludes a partner that fits" with scenarios {
+  rows = """
+    L1,left,female,adult,2026-01-01 10:00,Ford
+    R1,right,male,adult,2026-01-02 10:00,Ford
+    R2,right,female,adult,2026-01-03 10:00,Ford
+    """
+  with_files(Files.of_rows(rows, confirmed: "L1,R1\n"), () => {
+    expect run_command("photos.csv --confirmed confirmed.csv --pairings") == CommandResult {
+      stdout: """
+        left,right,status,group,count_of_ways,out_of,reason
+        L1,R1,confirmed,,,,
+        L1,R2,excluded,,,,left L1 and right R1 are a confirmed pair
+
+        """,
+      stderr: "flanks: warning: left L1 and right R1 stay together as confirmed, "
+        + "despite different sex: female (line 2) but male (line 3)\n",
+    }
+  })
+}
+
 fn status_refusal(line: Int, status: Str) -> CommandResult {
   CommandResult {
     exit_code: 1,

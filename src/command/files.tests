@@ -2,7 +2,7 @@
 import random
 import server/scenarios { CommandResult, run_command, write_file }
 import ../expected
-import ../main { Files, all_records, february, with_files }
+import ../main { Files, all_records, february, measured, with_files }
 import ../slips
 import ./outputs { report_of_lefts }
 
@@ -40,6 +40,23 @@ test "a mistake in the photographs or the distances names that file" with scenar
   })
 }
 
+test "two different distances for the same cameras are refused" with scenarios {
+  rows = """
+    L1,left,male,adult,2026-01-01 21:00,Lake
+    L2,left,female,adult,2026-01-02 21:00,Ford
+    L3,left,female,adult,2026-01-03 21:00,Ford
+    R1,right,male,adult,2026-01-04 21:00,Lake
+    R2,right,female,adult,2026-01-05 21:00,Ford
+    """
+  with_files(Files.of_rows(rows, "Ford,Lake,6\nlake,ford,7\n"), () => {
+    expect run_command(measured) == CommandResult {
+      exit_code: 1,
+      stderr: "flanks: distances.csv, line 3: "
+        + "this contradicts the distance that's already known from lake to ford\n",
+    }
+  })
+}
+
 const ditto_marks = """
   identity,side,sex,age,time,camera,notes
   L1,left,,,2026-02-01 10:00,Ford,limps
@@ -73,6 +90,22 @@ test "ditto marks get their warning before a refusal that they cause" with scena
     expect run_command("photos.csv --confirmed confirmed.csv") == CommandResult {
       exit_code: 1,
       stderr: "flanks: warning: photos.csv: lines 3 to 4 were read as one row\nflanks: {refusal}\n",
+    }
+  })
+}
+
+test "ditto marks that hide a confirmed flank get their warning first" with scenarios {
+  photos = """
+    identity,side,sex,age,time,camera,notes
+    L1,left,,,2026-02-01 10:00,Ford,"
+    R1,right,,,2026-02-02 10:00,Ford,"
+
+    """
+  with_files(Files { photos, confirmed: "left,right\nL1,R1\n" }, () => {
+    expect run_command("photos.csv --confirmed confirmed.csv") == CommandResult {
+      exit_code: 1,
+      stderr: "flanks: warning: photos.csv: lines 2 to 3 were read as one row\n"
+        + "flanks: confirmed.csv, line 2: there's no photograph of right R1\n",
     }
   })
 }

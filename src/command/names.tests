@@ -79,6 +79,27 @@ test "each set of look-alikes gets one warning, and stays apart" (seed: u32) wit
   })
 }
 
+test "one name on both sides is two identities, in a file of any layout" with scenarios {
+  photos = """
+    ,,,,,
+    Camera,Time,Age,Sex,Side,Identity
+    Ford,2026-01-01T10:00,Sub-adult,F,L,007
+    Ford,2026-01-02 10:00:30,,u,r,007
+    Ford,2026-01-03 10:00,adult,f,R,T2
+
+    """
+  with_files(Files { photos }, () => {
+    expect run_command("photos.csv --pairings") == CommandResult {
+      stdout: """
+        left,right,status,group,count_of_ways,out_of,reason
+        007,007,possible,1,1,3,
+        007,T2,possible,1,1,3,
+
+        """,
+    }
+  })
+}
+
 test "a pasted name doesn't get the file refused" with scenarios {
   rows = """
     T1\u{200e},left,,,2026-02-01 10:00,\u{202a}Old\tFord\u{202c}

@@ -207,6 +207,28 @@ test "a fixed camera is listed even if the period saw nothing" with scenarios {
   })
 }
 
+test "a plan for a period may choose a camera that saw nothing in it" with scenarios {
+  rows = """
+    L1,left,,,2019-03-01 10:00,Old
+    L1,left,,,2026-02-01 10:00,New
+    R1,right,,,2026-02-02 10:00,New
+    """
+  lines = """
+    Period: 2026-02-01 to 2026-02-28. Identities left out: 0.
+    Animals seen: 1 to 2
+    Gap: 1. Possible pairings: 1.
+
+    1. Old
+      Settles left L1.
+      Gap: at most 0. Possible pairings: at most 0.
+    """
+  with_files(Files.of_rows(rows), () => {
+    expect expect_plan("photos.csv --plan 1 {february}", lines)
+      == "flanks: warning: 1 pair of cameras has no distance, "
+        + "so travel wasn't checked there, such as Old and New\n"
+  })
+}
+
 // One of the six periods that the drawn dates allow. Returns the command, the first line that it
 // should print, and what's left of the survey.
 fn drawn_period(whole: drawn.Drawn, choice: u8) -> (Text, Text, drawn.Drawn) {

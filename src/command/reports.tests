@@ -2,7 +2,7 @@
 import server/scenarios { CommandResult, run_command, start_command }
 import ../drawn
 import ../expected
-import ../main { Files, all_records, either_slack, photos_header, with_files }
+import ../main { Files, all_records, either_slack, measured, photos_header, with_files }
 
 const example_report: [u8] = embed "../../example/report.txt"
 const example_pairings: [u8] = embed "../../example/pairings.csv"
@@ -42,6 +42,111 @@ test "a drawn survey's report is the model's" (seed: u32) with scenarios {
     result = run_command("{all_records} {survey.options()}")
     expect result.exit_code == 0
     expect expected.words(result.stdout) == expected.report(survey, result.stdout)
+  })
+}
+
+const two_groups = """
+  L1,left,male,adult,2026-01-01 21:00,Lake
+  L2,left,female,adult,2026-01-02 21:00,Ford
+  L3,left,female,adult,2026-01-03 21:00,Ford
+  R1,right,male,adult,2026-01-04 21:00,Lake
+  R2,right,female,adult,2026-01-05 21:00,Ford
+  """
+
+test "a report of two groups, with no animal outside them" with scenarios {
+  report = """
+    Animals seen: 3 to 5
+      5 if nothing is joined beyond the confirmed pairs, and 3 if, for example,
+      these are joined too: L1+R1, L2+R2.
+
+    Count of ways: 6
+      animals  count of ways
+            3              2
+            4              3
+            5              1
+      These are counts of the ways that the records can be joined. The ways aren't
+      equally likely, so this is not a probability or a population estimate.
+
+    Best two-sided photograph: the tiger known as right R2
+      Seen at Ford. Whatever its other flank is, the count of ways falls to 2 or
+      fewer.
+      if its other flank is  animals  ways left
+      left L2                3 to 4           2
+      left L3                3 to 4           2
+      not on record          4 to 5           2
+
+      next best  most ways left
+      left L1                 3
+      right R1                3
+      left L2                 4
+      left L3                 4
+
+    Pairings of 3 left and 2 right identities
+      0 confirmed, 3 possible, 3 excluded.
+      Excluded: 3 by sex, 0 by age, 0 by travel, 0 by a confirmed pair.
+      Run with --pairings for the reason behind each exclusion.
+      Assumed: travel at up to 10 km/h, clocks within 1m0s, subadult from 365 days,
+      adult from 730 days.
+
+    Group 1: 1 to 2 animals, 2 ways
+      left: L1
+      right: R1
+      animals  count of ways
+            1              1
+            2              1
+
+    Group 2: 2 to 3 animals, 3 ways
+      left: L2, L3
+      right: R2
+      animals  count of ways
+            2              2
+            3              1
+
+    In no group: 0 animals
+
+    """
+  with_files(Files.of_rows(two_groups, "Ford,Lake,6"), () => {
+    expect run_command(measured) == CommandResult { stdout: report }
+  })
+}
+
+test "the whole report when no group is counted" with scenarios {
+  report = """
+    Animals seen: 3 to 5
+      5 if nothing is joined beyond the confirmed pairs, and 3 if, for example,
+      these are joined too: L1+R1, L2+R2.
+
+    Count of ways: not known
+      A group below was too tangled to count. The bounds are still exact.
+
+    Best two-sided photograph: not known until every group is counted
+
+    Pairings of 3 left and 2 right identities
+      0 confirmed, 3 possible, 3 excluded.
+      Excluded: 3 by sex, 0 by age, 0 by travel, 0 by a confirmed pair.
+      Run with --pairings for the reason behind each exclusion.
+      Assumed: travel at up to 10 km/h, clocks within 1m0s, subadult from 365 days,
+      adult from 730 days.
+
+    Group 1: 1 to 2 animals, not counted
+      left: L1
+      right: R1
+      Confirm more pairs, fill in sexes and distances, or raise --effort.
+
+    Group 2: 2 to 3 animals, not counted
+      left: L2, L3
+      right: R2
+      Confirm more pairs, fill in sexes and distances, or raise --effort.
+
+    In no group: 0 animals
+
+    """
+  with_files(Files.of_rows(two_groups, "Ford,Lake,6"), () => {
+    expect run_command("{measured} --effort 0") == CommandResult {
+      exit_code: 3,
+      stdout: report,
+      stderr: "flanks: a group is too tangled to count with --effort 0\n",
+    }
   })
 }
 

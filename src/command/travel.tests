@@ -152,6 +152,23 @@ test "a journey that only the age classes rule out says so" with scenarios {
   })
 }
 
+test "the slack can't be spent one way on the ages and the other on the journey" with scenarios {
+  rows = """
+    L1,left,,adult,2026-01-01 10:00,Ford
+    R1,right,,subadult,2026-01-01 10:20,Lake
+    R2,right,,subadult,2026-01-02 10:00,Ford
+    R3,right,,subadult,2025-12-31 10:00,Lake
+    """
+  by_travel = "L1,R1,excluded,,,,impossible travel: 6 km in 20m0s "
+    + "from Ford at 2026-01-01 10:00:00 (line 2) to Lake at 2026-01-01 10:20:00 (line 3) "
+    + "given the ages (adult and subadult)"
+  by_age = "L1,R2,excluded,,,,no birth date fits: "
+    + "adult at 2026-01-01 10:00:00 (line 2) but subadult at 2026-01-02 10:00:00 (line 4)"
+  with_files(Files.of_rows(rows, "Ford,Lake,6"), () => {
+    expect_pairings("--clock-slack 25m", [by_travel, by_age, "L1,R3,possible,1,1,2,"])
+  })
+}
+
 test "a distance is used as given, even if a third camera shows a shorter way" with scenarios {
   rows = """
     L1,left,female,adult,2026-01-04 10:00,Ford
