@@ -125,3 +125,43 @@ test "no line of any file joins another row without a warning" (seed: u32) with 
     expect run_command(command) == CommandResult { stdout: without.stdout, stderr: warned }
   })
 }
+
+test "long rows are warned of first, then a missing file, then the first mistake" with scenarios {
+  photos = """
+    identity,side,sex,age,time,camera,notes
+    L1,both,,,2026-02-01 10:00,Ford,
+    L2,left,,,2026-02-02 10:00,Ford,"wet,
+    old"
+    L3,left
+    L4,left,,,2026-02-04 10:00,Ford,"
+    """
+  warned = "flanks: warning: photos.csv: lines 3 to 4 were read as one row\n"
+    + "flanks: warning: distances.csv: lines 1 to 2 were read as one row\n"
+  with_files(Files { photos, distances: "from,to,\"long\nkm\"\n" }, () => {
+    expect run_command(all_records) == CommandResult {
+      exit_code: 2,
+      stderr: warned + "flanks: \"confirmed.csv\": no such file or folder\n",
+    }
+
+    expect run_command(measured) == CommandResult {
+      exit_code: 1,
+      stderr: warned
+        + "flanks: photos.csv, line 2: \"side\" should be left or right, but it's \"both\"\n",
+    }
+  })
+}
+
+test "a header that's wrong or missing is refused at its line" with scenarios {
+  (confirmed, problem) = each(
+    ("", `line 1: there's no column called "left"`),
+    (",\n\n,,\n", `line 3: there's no column called "left"`),
+    (",\n\"left,right\n", "line 2: a quote isn't closed"),
+    ("\nleft\n\"", `line 2: there's no column called "right"`),
+    ("right,right\n", `line 1: there's no column called "left"`),
+    ("status,status,left,left\n", "line 1: two columns have the same name"),
+  )
+  with_files(Files { ..Files.example(), confirmed }, () => {
+    expect run_command(all_records)
+      == CommandResult { exit_code: 1, stderr: "flanks: confirmed.csv, {problem}\n" }
+  })
+}
