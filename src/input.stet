@@ -1,12 +1,12 @@
 // Reads the staff's CSV files into a survey, and refuses what can't be right.
 import csv
-import time
 import unicode
 import ./joining { Joining, Pair }
 import ./naming
 import ./rules { AgeClass, Assumptions, Camera, Distances, Kilometres, Photo, Sex }
 import ./survey { Identity, Side, Status, Survey }
 import ./wording
+import ./cells
 
 pub table Sheet | columns: List<Text>                                  | optional: List<Text> {
   photos        | ["identity", "side", "sex", "age", "time", "camera"] | []
@@ -94,12 +94,12 @@ fn Draft.add_photo(edit self, row: Row) {
     )
   }
 
-  side = row.parse("side", "left or right", parse_side)
+  side = row.parse("side", "left or right", cells.parse_side)
   photo = Photo {
     line: row.line,
-    sex: row.parse("sex", "female, male or unknown", parse_sex),
-    age: row.parse("age", "cub, subadult, adult or unknown", parse_age),
-    time: row.parse("time", "a time such as 2026-01-31 21:05", parse_time),
+    sex: row.parse("sex", "female, male or unknown", cells.parse_sex),
+    age: row.parse("age", "cub, subadult, adult or unknown", cells.parse_age),
+    time: row.parse("time", "a time such as 2026-01-31 21:05", cells.parse_time),
     camera: @camera(row.name("camera")),
   }
 
@@ -110,7 +110,7 @@ fn Draft.add_photo(edit self, row: Row) {
 
 fn Draft.add_distance(edit self, row: Row) {
   (from, to) = (row.name("from"), row.name("to"))
-  km = row.parse("km", "a distance such as 2.75", parse_km)
+  km = row.parse("km", "a distance such as 2.75", cells.parse_km)
   (a, b) = (@camera(from), @camera(to))
   if not @distances.add(a, b, km) {
     fail row.problem("this contradicts the distance that's already known from {from} to {to}")
@@ -145,42 +145,6 @@ fn Draft.add_site(edit self, row: Row) {
   if @sites.get_or_insert(camera, status) != status {
     fail row.problem("{@cameras.items[camera]} can't be both fixed and barred")
   }
-}
-
-fn parse_side(cell: Str) -> Side? {
-  match cell.lower_ascii() {
-    "left" | "l" => :left
-    "right" | "r" => :right
-    else => none
-  }
-}
-
-fn parse_sex(cell: Str) -> Sex? {
-  match cell.lower_ascii() {
-    "female" | "f" => :female
-    "male" | "m" => :male
-    "unknown" | "u" | "" => :unknown
-    else => none
-  }
-}
-
-fn parse_age(cell: Str) -> AgeClass? {
-  if cell.is_empty() { return :unknown }
-  AgeClass.from_name(cell.lower_ascii().replace("sub-adult", "subadult"))
-}
-
-// Times have no zone, since only the gaps between them matter.
-fn parse_time(cell: Str) -> Moment? {
-  (date, clock) = cell.cut(if cell.has('T') { 'T' } else { ' ' })
-  (try time.Date.parse(date)).at(try time.TimeOfDay.parse(try clock))
-}
-
-// Digits beyond the metre are dropped. Rounding down can't rule out a journey that's possible.
-fn parse_km(cell: Str) -> Kilometres? {
-  (whole, fraction) = cell.cut('.')
-  digits = fraction else "0"
-  if not (whole + digits).bytes.all(b => b.is_digit()) or cell.is_empty() { return none }
-  Kilometres.read("{whole}.{digits.first_bytes(3)}")
 }
 
 // A row's trimmed cells, for each of its sheet's columns that the file has.
