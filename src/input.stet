@@ -1,63 +1,72 @@
-// Reads the staff's CSV files into a survey, and refuses what can't be right.
-import csv
-import unicode
+// Builds a survey from the rows of the staff's files, and refuses what can't be right.
+import ./cells
 import ./joining { Joining, Pair }
 import ./naming
-import ./rules { AgeClass, Assumptions, Camera, Distances, Kilometres, Photo, Sex }
+import ./rules { Assumptions, Camera, Distances, Photo }
+import ./sheet { BadInput, Row, Sheet }
 import ./survey { Identity, Side, Status, Survey }
 import ./wording
-import ./cells
 
-pub table Sheet | columns: List<Text>                                  | optional: List<Text> {
-  photos        | ["identity", "side", "sex", "age", "time", "camera"] | []
-  distances     | ["from", "to", "km"]                                 | []
-  confirmed     | ["left", "right"]                                    | ["status"]
-  sites         | ["camera", "status"]                                 | []
+// Files are added in this order, since the later ones refer to the photographs' names.
+pub table FileKind | needed: List<Text>                                   | optional: List<Text> {
+  photos           | ["identity", "side", "sex", "age", "time", "camera"] | []
+  distances        | ["from", "to", "km"]                                 | []
+  confirmed        | ["left", "right"]                                    | ["status"]
+  sites            | ["camera", "status"]                                 | []
 }
 
-pub data BadInput { sheet: Sheet, line: Size, message: Text }
+// A survey whose files are still being read.
+pub type Draft {
+  lefts: Named<Identity> = Named {},
+  rights: Named<Identity> = Named {},
+  cameras: Named<Text> = Named {},
+  distances: Distances = Distances.new(),
+  confirmed: Joining = Joining.new(),
+  sites: Map<Camera, Status> = Map(),
+  photos_file: Text = "",
+  first_mistake: BadInput? = none,
+}
 
-pub fn read_survey(
-  photos: Str,
-  distances: Str?,
-  confirmed: Str?,
-  assumed: Assumptions,
-  sites: Str? = none,
-) -> Survey {
-  var draft = Draft {}
-  for_each_row(:photos, photos, row => draft.add_photo(row))
-  if distances is some(text) {
-    for_each_row(:distances, text, row => draft.add_distance(row))
+pub fn Draft.new() -> Draft { Draft {} }
+
+// Returns the file's warnings. A mistake waits for `finish`, so that every file's warnings come
+// before it, since a row that one of them hides may be its cause.
+pub fn Draft.add_file(edit self, kind: FileKind, file: Str, text: Str) -> List<Text> {
+  if kind == :photos { @photos_file = file }
+  var rows = Sheet.new(file, text)
+  if @first_mistake is none {
+    rows.for_each_row(kind.needed, kind.optional, row => @add_row(kind, row)) catch mistake {
+      @first_mistake = mistake
+    }
   }
 
-  if confirmed is some(text) {
-    for_each_row(:confirmed, text, row => draft.add_confirmed(row))
-  }
+  rows.finish()
+}
 
-  if sites is some(text) { for_each_row(:sites, text, row => draft.add_site(row)) }
-
+pub fn Draft.finish(take self, assumed: Assumptions) -> Survey {
+  if @first_mistake is some(mistake) { fail mistake }
   survey = Survey {
-    lefts: draft.lefts.items,
-    rights: draft.rights.items,
-    cameras: draft.cameras.items,
-    distances: draft.distances,
-    confirmed: draft.confirmed,
+    lefts: @lefts.items,
+    rights: @rights.items,
+    cameras: @cameras.items,
+    distances: @distances,
+    confirmed: @confirmed,
     assumed,
-    sites: draft.sites,
+    sites: @sites,
   }
 
-  for identity in survey.lefts { check_consistent(survey, :left, identity) }
-  for identity in survey.rights { check_consistent(survey, :right, identity) }
+  for identity in survey.lefts { check_consistent(survey, :left, identity, @photos_file) }
+  for identity in survey.rights { check_consistent(survey, :right, identity, @photos_file) }
 
   survey
 }
 
 // An identity that breaks a rule by itself shows that a record or an assumption is wrong, and
 // either could rule out true pairings.
-fn check_consistent(survey: Survey, side: Side, identity: Identity) {
+fn check_consistent(survey: Survey, side: Side, identity: Identity, file: Str) {
   clash = survey.clash(identity, identity) else return
   fail BadInput {
-    sheet: :photos,
+    file,
     line: max(clash.first.line, clash.second.line),
     message: "{side} {identity.name} can't be one tiger: {wording.clash(survey, clash)}",
   }
@@ -75,13 +84,13 @@ fn Named.find_or_add(edit self, name: Str, take item: T) -> Size {
   @items.size - 1
 }
 
-type Draft {
-  lefts: Named<Identity> = Named {},
-  rights: Named<Identity> = Named {},
-  cameras: Named<Text> = Named {},
-  distances: Distances = Distances.new(),
-  confirmed: Joining = Joining.new(),
-  sites: Map<Camera, Status> = Map(),
+fn Draft.add_row(edit self, kind: FileKind, row: Row) {
+  match kind {
+    :photos => @add_photo(row)
+    :distances => @add_distance(row)
+    :confirmed => @add_confirmed(row)
+    :sites => @add_site(row)
+  }
 }
 
 fn Draft.camera(edit self, name: Str) -> Size { @cameras.find_or_add(name, name) }
@@ -145,62 +154,4 @@ fn Draft.add_site(edit self, row: Row) {
   if @sites.get_or_insert(camera, status) != status {
     fail row.problem("{@cameras.items[camera]} can't be both fixed and barred")
   }
-}
-
-// A row's trimmed cells, for each of its sheet's columns that the file has.
-type Row { sheet: Sheet, line: Size, columns: [Text], cells: List<Text> }
-
-fn Row.cell(self, column: Str) -> Str? { @cells[try @columns.find(column)] }
-
-fn Row.problem(self, take message: Text) -> BadInput {
-  BadInput { sheet: @sheet, line: @line, message }
-}
-
-fn Row.parse<T>(self, column: Str, expected: Str, parser: fn(Str) -> T?) -> T {
-  cell = @cell(column) else panic("the sheet has this column")
-  parser(cell) else fail @problem("\"{column}\" should be {expected}, but it's \"{cell}\"")
-}
-
-fn Row.name(self, column: Str) -> Text { @parse(column, "a printable name", naming.parse) }
-
-fn for_each_row(sheet: Sheet, text: Str, handle: fn(Row) fails BadInput) {
-  {
-    // A named reader would refuse other columns that share a name, and short rows of commas.
-    var reader = csv.reader(text, ',')
-    names = if next_row(edit reader) { reader.row.map(name => naming.key(name)) } else { [] }
-    columns = sheet.columns + sheet.optional.filter(column => names.has(column))
-    positions = columns.map(column => {
-      if names.count(name => name == column) > 1 {
-        which = if sheet.optional.has(column) { ", \"{column}\"" } else { "" }
-        fail BadInput { sheet, line: reader.line, message: "two columns have the same name{which}" }
-      }
-
-      names.find(column) else fail BadInput {
-        sheet,
-        line: reader.line,
-        message: "there's no column called \"{column}\"",
-      }
-    })
-
-    while next_row(edit reader) {
-      if reader.row.size != names.size {
-        message = "a row has a different number of cells than the header"
-        fail BadInput { sheet, line: reader.line, message }
-      }
-
-      cells: List<Text> = positions.map(at => copy unicode.trim(reader.row[at]))
-      handle(Row { sheet, line: reader.line, columns, cells })
-    }
-  } catch csv.ParseError(e) {
-    fail BadInput { sheet, line: e.line, message: "{e.kind.message()}" }
-  }
-}
-
-// Skips rows that have nothing but commas, which spreadsheets often save. Returns false at the end.
-fn next_row(edit reader: csv.Reader) -> Bool {
-  while reader.next() {
-    if not reader.row.all(cell => cell.is_blank()) { return true }
-  }
-
-  false
 }

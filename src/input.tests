@@ -8,12 +8,21 @@ const four = """
   R2,right,f,adult,2026-01-04 10:00,B
   """
 
+// Each file is named for its kind. The warnings are left to the tests of the whole command.
+pub fn read_survey(photos: Str, distances: Str?, confirmed: Str?, assumed: Assumptions) -> Survey {
+  var draft = Draft.new()
+  _ = draft.add_file(:photos, "photos", photos)
+  if distances is some(text) { _ = draft.add_file(:distances, "distances", text) }
+  if confirmed is some(text) { _ = draft.add_file(:confirmed, "confirmed", text) }
+  draft.finish(assumed)
+}
+
 fn read(photos: Str, distances: Str = "", confirmed: Str = "") -> Survey {
   read_survey(header + photos, "from,to,km\n{distances}", "left,right\n{confirmed}", usual)
 }
 
 fn refusal(photos: Str, distances: Str = "", confirmed: Str = "") -> Text {
-  _ = read(photos, distances, confirmed) catch e { return "{e.sheet} {e.line}: {e.message}" }
+  _ = read(photos, distances, confirmed) catch e { return "{e.file} {e.line}: {e.message}" }
   "accepted"
 }
 
@@ -75,7 +84,7 @@ test "a row of commas above the header is ignored too" {
 
 test "a column that's needed can't be given twice, and a row has a cell for each column" {
   expect read_survey("identity,side,sex,age,time,camera,SEX\n", none, none, usual) fails BadInput {
-    sheet: :photos,
+    file: "photos",
     line: 1,
     message: "two columns have the same name",
   }
@@ -126,7 +135,7 @@ test "a confirmed pair may be repeated, but a flank can't have two partners" {
 test "confirmed pairs can't have a second status, even if it agrees" {
   file = "status,left,right, STATUS\n" + each("", "confirmed,L1,R1,confirmed", "confirmed,L1,R1,no")
   expect read_survey(header + four, none, file, usual) fails BadInput {
-    sheet: :confirmed,
+    file: "confirmed",
     line: 1,
     message: `two columns have the same name, "status"`,
   }

@@ -66,18 +66,14 @@ data Stopped { outcome: Outcome, message: Text }
 
 fn warn(warning: Str) { io.print_error("flanks: warning: {warning}") }
 
-// Warns of long rows at once, since a row that one of them hides may be the cause of a refusal.
-fn read(file: cli.File) -> Text {
+fn read_into(edit draft: input.Draft, kind: input.FileKind, given: cli.File?) {
+  file = given else return
   text = io.read_text(file.path()) catch e {
     fail Stopped { outcome: :unreadable_file, message: "{e}" }
   }
 
-  for warning in warnings.long_rows(text) { warn("{file.text()}: {warning}") }
-
-  text
+  for warning in draft.add_file(kind, file.text(), text) { warn(warning) }
 }
-
-fn read_optional(file: cli.File?) -> Text? { read(try file) }
 
 fn load(options: Options) -> Survey {
   assumed = rules.Assumptions {
@@ -87,19 +83,13 @@ fn load(options: Options) -> Survey {
     adult_from: options.adult_from,
   }
 
-  photos = read(options.photos)
-  distances = read_optional(options.distances)
-  confirmed = read_optional(options.confirmed)
-  sites = read_optional(options.sites)
-  input.read_survey(photos, distances, confirmed, assumed, sites) catch e {
-    file = match e.sheet {
-      :photos => options.photos
-      :distances => options.distances else panic("the distances were read")
-      :confirmed => options.confirmed else panic("the confirmed pairs were read")
-      :sites => options.sites else panic("the sites were read")
-    }
-
-    fail Stopped { outcome: :bad_records, message: "{file.text()}, line {e.line}: {e.message}" }
+  var draft = input.Draft.new()
+  read_into(edit draft, :photos, options.photos)
+  read_into(edit draft, :distances, options.distances)
+  read_into(edit draft, :confirmed, options.confirmed)
+  read_into(edit draft, :sites, options.sites)
+  draft.finish(assumed) catch e {
+    fail Stopped { outcome: :bad_records, message: "{e.file}, line {e.line}: {e.message}" }
   }
 }
 

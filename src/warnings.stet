@@ -1,28 +1,8 @@
-// Things that don't stop the count, but that the staff should check.
-import csv
+// Things about a survey that don't stop the count, but that the staff should check.
 import ./naming
 import ./rules { Camera }
 import ./survey { Identity, Side, Survey }
 import ./wording
-
-// A warning for each row of a file that runs over several lines. It may have a long note, or two
-// ditto marks may have quoted the rows between them.
-pub fn long_rows(text: Str) -> List<Text> {
-  var found = List<Text>(), reader = csv.reader(text, ',')
-
-  // A file that isn't valid CSV is refused when the survey is read.
-  while (reader.next() catch csv.ParseError(_) { false }) {
-    last = reader.line + reader.row.sum(cell => line_breaks(cell))
-    if last > reader.line {
-      found.push("lines {reader.line} to {last} were read as one row")
-    }
-  }
-
-  found
-}
-
-// Between quotes, a line that ends in CR alone isn't refused, so it has to count here.
-fn line_breaks(cell: Str) -> Int { cell.count("\n") + cell.count("\r") - cell.count("\r\n") }
 
 pub fn of_survey(survey: Survey) -> List<Text> {
   var found = look_alikes(:left, survey.lefts) + look_alikes(:right, survey.rights)
