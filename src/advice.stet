@@ -5,9 +5,9 @@
 // photograph is judged by the one that leaves the most.
 import big
 import ./analysis { Analysis, Counts }
-import ./groups { Flank, Group, left_of, right_of }
+import ./groups { Group }
 import ./joining { Pair }
-import ./survey { Survey }
+import ./survey { Flank, Survey, left_of, right_of }
 
 // `partner` is a member of the group, or none if the other flank isn't on record. `ways_left` is
 // for the whole survey.

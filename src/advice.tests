@@ -1,4 +1,3 @@
-import ./groups { Flank }
 import ./joining { Pair }
 import ./model
 import ./survey { Side }

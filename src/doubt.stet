@@ -5,10 +5,9 @@
 // widest when no settled flank has a partner on record. That's why a plan needs no tally.
 part proofs/doubt
 
-import ./groups { Flank, left_of, right_of }
 import ./joining { Pair, joins_no_flank_twice }
 import ./matching { is_way_of }
-import ./survey { Survey }
+import ./survey { Flank, Survey, left_of, right_of }
 
 // The gap between the bounds, and the number of pairings left.
 pub data Doubt { gap: Size, pairings: Size }

@@ -3,26 +3,7 @@ import graph
 import ./counting
 import ./joining { Pair, joins_no_flank_twice }
 import ./matching
-import ./survey { Identity, Side, Survey }
-
-// An identity, by its side and its position in that side's list.
-pub data Flank { side: Side, number: Size }
-
-pub fn Flank.identity(self, survey: Survey) -> read Identity {
-  if @side == :left { survey.lefts[@number] } else { survey.rights[@number] }
-}
-
-pub fn left_of(pair: Pair) -> Flank { Flank { side: :left, number: pair.left } }
-pub fn right_of(pair: Pair) -> Flank { Flank { side: :right, number: pair.right } }
-
-// No flank is repeated, and the left ones come first.
-spec fn are_in_order(flanks: [Flank]) -> Bool {
-  every j in 0..flanks.size {
-    every i in 0..j {
-      flanks[i] != flanks[j] and (flanks[i].side == :left or flanks[j].side == :right)
-    }
-  }
-}
+import ./survey { Flank, are_in_order, every_flank, left_of, right_of }
 
 // Flanks that are linked by possible pairings. For each member, `partners` has the members that it
 // could be joined to, by their positions in `members`.
@@ -110,18 +91,6 @@ pub fn split(left_count: Size, right_count: Size, possible: [Pair]) -> List<Grou
   }
 
   groups
-}
-
-pub fn every_flank(left_count: Size, right_count: Size) -> List<Flank> {
-  claim are_in_order(result)
-  claim every flank: Flank {
-    result.has(flank) == (flank.number < if flank.side == :left { left_count } else { right_count })
-  }
-
-  all = List.filled_by(left_count, number => Flank { side: :left, number })
-    + List.filled_by(right_count, number => Flank { side: :right, number })
-
-  all
 }
 
 // A number for each flank, which it shares with the flanks that it's linked to.

@@ -4,8 +4,8 @@
 // of flanks which has one from every possible pairing. Each join of a way uses up a different
 // flank of the cover, so no way is larger than it.
 import graph
-import ./groups { Flank, left_of, right_of }
 import ./joining { Joining, Pair, joins_no_flank_twice }
+import ./survey { Flank, left_of, right_of }
 
 pub spec fn is_way_of(way: [Pair], possible: [Pair]) -> Bool {
   joins_no_flank_twice(way) and every pair in way { possible.has(pair) }

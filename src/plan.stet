@@ -3,11 +3,10 @@ part proofs/plan
 
 import ./analysis
 import ./doubt { Doubt, flanks_of, is_widest_gap, touches, untouched, without }
-import ./groups { Flank, left_of, right_of }
 import ./joining { Pair }
 import ./matching
 import ./rules { Camera, Photo }
-import ./survey { Survey }
+import ./survey { Flank, Survey, left_of, right_of }
 
 // A camera, the flanks that it settles, and the most doubt that their photographs could leave.
 pub data Step { camera: Camera, settled: List<Flank>, after: Doubt }
@@ -168,7 +167,7 @@ fn fixed_cameras(records: Survey) -> List<Camera> {
 fn flanks_seen(records: Survey, camera: Camera, since: Moment?) -> List<Flank> {
   claim every flank: Flank { result.has(flank) == has_seen(records, camera, flank, since) }
 
-  groups.every_flank(records.lefts.size, records.rights.size).filter(
+  records.flanks().filter(
     flank => flank.identity(records).photos
       .any(photo => photo.camera == camera and is_recent(photo, since))
   )

@@ -4,10 +4,9 @@ import time
 import unicode
 import ./advice { Target }
 import ./analysis { Analysis, GroupResult }
-import ./groups { Flank }
 import ./joining { Pair }
 import ./rules { Rule }
-import ./survey { Side, Survey }
+import ./survey { Flank, Side, Survey, left_of, right_of }
 import ./tally { Tally }
 import ./wording { label, paragraph, span }
 
@@ -147,16 +146,9 @@ fn group_section(survey: Survey, group_number: Int, found: GroupResult) -> Text 
 fn settled(survey: Survey, found: Analysis) -> Text {
   pairs = survey.confirmed.pairs
   var placed = Set.of(found.groups.flat_map(each => each.group.members))
-  for pair in pairs {
-    placed.extend([
-      Flank { side: :left, number: pair.left },
-      Flank { side: :right, number: pair.right },
-    ])
-  }
+  for pair in pairs { placed.extend([left_of(pair), right_of(pair)]) }
 
-  everyone = List.filled_by(survey.lefts.size, at => Flank { side: :left, number: at })
-    + List.filled_by(survey.rights.size, at => Flank { side: :right, number: at })
-  alone = everyone.filter(flank => not placed.has(flank)).map(flank => label(survey, flank))
+  alone = survey.flanks().filter(flank => not placed.has(flank)).map(flank => label(survey, flank))
   var out = "In no group: {(pairs.size + alone.size).with_noun("animal", "animals")}\n"
   if not pairs.is_empty() { out += paragraph("confirmed: {pair_list(survey, pairs)}") }
   if not alone.is_empty() { out += paragraph("no possible partner: {alone.join(", ")}") }

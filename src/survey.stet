@@ -8,6 +8,37 @@ pub type Side = left | right
 // One flank's stripe pattern, and every photograph of it.
 pub data Identity { name: Text, photos: List<Photo> }
 
+// An identity, by its side and its position in that side's list.
+pub data Flank { side: Side, number: Size }
+
+pub fn Flank.identity(self, survey: Survey) -> read Identity {
+  if @side == :left { survey.lefts[@number] } else { survey.rights[@number] }
+}
+
+pub fn left_of(pair: Pair) -> Flank { Flank { side: :left, number: pair.left } }
+pub fn right_of(pair: Pair) -> Flank { Flank { side: :right, number: pair.right } }
+
+// No flank is repeated, and the left ones come first.
+pub spec fn are_in_order(flanks: [Flank]) -> Bool {
+  every j in 0..flanks.size {
+    every i in 0..j {
+      flanks[i] != flanks[j] and (flanks[i].side == :left or flanks[j].side == :right)
+    }
+  }
+}
+
+pub fn every_flank(left_count: Size, right_count: Size) -> List<Flank> {
+  claim are_in_order(result)
+  claim every flank: Flank {
+    result.has(flank) == (flank.number < if flank.side == :left { left_count } else { right_count })
+  }
+
+  all = List.filled_by(left_count, number => Flank { side: :left, number })
+    + List.filled_by(right_count, number => Flank { side: :right, number })
+
+  all
+}
+
 // A camera that the staff have already decided to make two-sided, or one that can't be.
 pub type Status = fixed | barred
 
@@ -21,6 +52,8 @@ pub data Survey {
   sites: Map<Camera, Status> = Map(),  // in the order of their file
   left_out: List<Identity> = [],       // those of either side that a period doesn't count
 }
+
+pub fn Survey.flanks(self) -> List<Flank> { every_flank(@lefts.size, @rights.size) }
 
 // A camera may also be known just from the distances or the sites.
 pub fn Survey.has_photo_from(self, camera: Camera) -> Bool {

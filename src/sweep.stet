@@ -11,10 +11,10 @@ import big
 import parallel
 import ./counters { Counters }
 import ./counting { count_ways }
-import ./groups { Group, left_of, right_of }
+import ./groups { Group }
 import ./joining { Pair }
 import ./numbering { Numbering }
-import ./survey { Side }
+import ./survey { Side, left_of, right_of }
 
 // In state `from`, the visitor joins one of `choices` free members of this kind, which leads to
 // `to`.

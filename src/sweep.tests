@@ -13,7 +13,7 @@ fn sweep_of(group: Group, order: [Int]) -> Sweep {
 
 fn agrees_with_the_model(size: Size, possible: [Pair], edit rng: random.Rng) {
   for group in groups.split(size, size, possible) {
-    own = possible.filter(pair => group.members.has(groups.Flank {
+    own = possible.filter(pair => group.members.has(survey.Flank {
       side: :left,
       number: pair.left,
     }))

@@ -1,11 +1,10 @@
 // Words and layout that the outputs share, such as the reason for an exclusion.
 import time
 import unicode/wrapping
-import ./groups { Flank }
 import ./joining { Pair }
 import ./period { Period }
 import ./rules { Photo }
-import ./survey { Clash, Survey }
+import ./survey { Clash, Flank, Survey }
 
 pub fn period_line(counted: Period, census: Survey) -> Text {
   "Period: {counted.first} to {counted.last}. Identities left out: {census.left_out.size}.\n"
