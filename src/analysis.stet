@@ -6,7 +6,7 @@ import ./counting
 import ./groups { Group }
 import ./joining { Joining, Pair, joins_no_flank_twice }
 import ./order
-import ./survey { Survey }
+import ./survey { Survey, Verdict, possible_pairs }
 import ./sweep { Sweep }
 import ./tally { Tally }
 
@@ -16,7 +16,7 @@ pub data GroupResult { group: Group, most_pairs: List<Pair>, counts: Counts? }
 pub data Counts { tally: Tally, ways_by_pair: Map<Pair, big.Nat> }
 
 pub data Analysis {
-  verdicts: List<(Pair, survey.Verdict)>,
+  verdicts: List<(Pair, Verdict)>,
   groups: List<GroupResult>,
   fullest: Joining,  // a way with as few animals as there can be
   fewest_animals: Int,
@@ -90,13 +90,12 @@ pub fn analyze(records: Survey, max_steps: Int) -> Analysis {
 
   results = analyze_groups(records, possible_pairs(verdicts), max_steps)
   fullest = fullest_way(records, results)
-  identities = records.lefts.size + records.rights.size
-  most_animals = identities - records.confirmed.pairs.size
+  most_animals = records.most_animals()
   Analysis {
     verdicts,
     tally: whole_tally(proof_only(records), results, most_animals),
     groups: results,
-    fewest_animals: identities - fullest.pairs.size,
+    fewest_animals: records.lefts.size + records.rights.size - fullest.pairs.size,
     most_animals,
     fullest,
   }
@@ -111,13 +110,6 @@ fn analyze_groups(records: Survey, possible: [Pair], max_steps: Int) -> List<Gro
   all = groups.split(records.lefts.size, records.rights.size, possible)
   results = all.map(group => analyze_group(group, max_steps))
   results
-}
-
-pub fn possible_pairs(verdicts: [(Pair, survey.Verdict)]) -> List<Pair> {
-  claim every pair: Pair { result.has(pair) == verdicts.has((pair, :possible)) }
-  claim if verdicts.all_distinct(row => row.0) { counting.has_no_repeats(result) }
-
-  verdicts.filter_map(((pair, verdict)) => if verdict is :possible { pair } else { none })
 }
 
 fn analyze_group(group: Group, max_steps: Int) -> GroupResult {

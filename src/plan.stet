@@ -1,12 +1,11 @@
 // Chooses which cameras to make two-sided, one at a time.
 part proofs/plan
 
-import ./analysis
 import ./doubt { Doubt, flanks_of, is_widest_gap, touches, untouched, without }
 import ./joining { Pair }
 import ./matching
 import ./rules { Camera, Photo }
-import ./survey { Flank, Survey, left_of, right_of }
+import ./survey { Flank, Survey, left_of, possible_pairs, right_of }
 
 // A camera, the flanks that it settles, and the most doubt that their photographs could leave.
 pub data Step { camera: Camera, settled: List<Flank>, after: Doubt }
@@ -77,7 +76,7 @@ pub spec fn left_after(steps: [Step], possible: [Pair]) -> [Pair] {
 pub fn make(records: Survey, count: Int, since: Moment? = none) -> Plan {
   require count >= 0
 
-  spec possible = analysis.possible_pairs(records.verdicts())
+  spec possible = possible_pairs(records.verdicts())
   spec fixed_count = fixed_cameras(records).size
   claim records.is_listed_by(possible)
   claim result.before.is_of(possible) and is_widest_gap(result.before.gap, records, [])
@@ -107,7 +106,7 @@ pub fn make(records: Survey, count: Int, since: Moment? = none) -> Plan {
     }
   }
 
-  var open = analysis.possible_pairs(records.verdicts()), steps = List<Step>()
+  var open = possible_pairs(records.verdicts()), steps = List<Step>()
   before = Doubt.of(open)
   seen = List.filled_by(records.cameras.size, camera => flanks_seen(records, camera, since))
   fixed = fixed_cameras(records)
@@ -149,7 +148,7 @@ pub fn make(records: Survey, count: Int, since: Moment? = none) -> Plan {
     )
   }
 
-  most_animals = records.lefts.size + records.rights.size - records.confirmed.pairs.size
+  most_animals = records.most_animals()
   Plan {
     fewest_animals: most_animals - before.gap,
     most_animals,

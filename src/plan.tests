@@ -1,4 +1,5 @@
 import random
+import ./analysis
 import ./model { random_survey }
 
 // What a way says that each of these flanks' photographs would show.

@@ -127,6 +127,9 @@ pub spec fn Survey.is_way(self, way: [Pair]) -> Bool {
 // Each join makes two identities into one animal.
 pub spec fn Survey.animals_in(self, way: [Pair]) -> Int { @lefts.size + @rights.size - way.size }
 
+// The number of animals if nothing is joined beyond the confirmed pairs.
+pub fn Survey.most_animals(self) -> Int { @lefts.size + @rights.size - @confirmed.pairs.size }
+
 pub type Verdict =
   | confirmed
   | possible
@@ -178,4 +181,11 @@ pub fn Survey.verdicts(self) -> List<(Pair, Verdict)> {
   }
 
   all
+}
+
+pub fn possible_pairs(verdicts: [(Pair, Verdict)]) -> List<Pair> {
+  claim every pair: Pair { result.has(pair) == verdicts.has((pair, :possible)) }
+  claim if verdicts.all_distinct(row => row.0) { counting.has_no_repeats(result) }
+
+  verdicts.filter_map(((pair, verdict)) => if verdict is :possible { pair } else { none })
 }
