@@ -72,15 +72,15 @@ pub fn targets(found: Analysis) -> List<Target>? {
 // A photograph is useful if two ways disagree about its flank's partner. Then one of them has a
 // pair that the other lacks, and both flanks of that pair are targets.
 pub proof fn every_useful_photograph_is_a_target(
-  records: Survey,
+  survey: Survey,
   found: Analysis,
   one_way: [Pair],
   another: [Pair],
   pair: Pair,
   flank: Flank,
 ) {
-  require analysis.are_groups_of(found.groups, records)
-  require records.is_way(one_way), records.is_way(another), one_way.has(pair), not another.has(pair)
+  require analysis.are_groups_of(found.groups, survey)
+  require survey.is_way(one_way), survey.is_way(another), one_way.has(pair), not another.has(pair)
   require flank == left_of(pair) or flank == right_of(pair)
 
   claim if targets(found) returns some(all) {

@@ -16,10 +16,10 @@ fn worst_case(ways: [List<Pair>], flank: Flank) -> Int {
 }
 
 test "no photograph of any identity beats the shortlist" (seed: u32) {
-  (records, ways) = model.random_survey(seed)
-  found = analysis.analyze(records, Int.max_value())
-  flanks = List.filled_by(records.lefts.size, number => Flank { side: Side.left, number })
-    + List.filled_by(records.rights.size, number => Flank { side: Side.right, number })
+  (survey, ways) = model.random_survey(seed)
+  found = analysis.analyze(survey, Int.max_value())
+  flanks = List.filled_by(survey.lefts.size, number => Flank { side: Side.left, number })
+    + List.filled_by(survey.rights.size, number => Flank { side: Side.right, number })
   useful = flanks.map(flank => worst_case(ways, flank)).filter(left => left < ways.size).sorted()
 
   chosen = shortlist(targets(found) else panic("there's no limit"), 5)
@@ -27,15 +27,15 @@ test "no photograph of any identity beats the shortlist" (seed: u32) {
 }
 
 test "each finding leaves the ways and the animals that agree with it" (seed: u32) {
-  (records, ways) = model.random_survey(seed)
-  found = analysis.analyze(records, Int.max_value())
+  (survey, ways) = model.random_survey(seed)
+  found = analysis.analyze(survey, Int.max_value())
   for target in targets(found) else panic("there's no limit") {
     members = found.groups[target.group].group.members
     var covered = 0
     for finding in target.findings {
       partner: Int? = finding.partner.map(at => Int(members[at].number))
       agreeing = ways.filter(way => partner_in(way, members[target.member]) == partner)
-      animals = agreeing.map(way => records.lefts.size + records.rights.size - way.size)
+      animals = agreeing.map(way => survey.lefts.size + survey.rights.size - way.size)
       (fewest, most) = animals_after(found, target, finding)
       expect "{finding.ways_left}" == "{agreeing.size}"
       expect fewest == animals.min() and most == animals.max()

@@ -43,9 +43,9 @@ pub spec fn GroupResult.is_tallied(self) -> Bool {
 }
 
 // The groups hold just the possible pairings, with no flank in two of them.
-pub spec fn are_groups_of(results: [GroupResult], records: Survey) -> Bool {
+pub spec fn are_groups_of(results: [GroupResult], survey: Survey) -> Bool {
   (every pair: Pair {
-    records.allows(pair) == any each in results { each.group.has(pair) }
+    survey.allows(pair) == any each in results { each.group.has(pair) }
   })
     and every j in 0..results.size {
       every i in 0..j {
@@ -55,23 +55,23 @@ pub spec fn are_groups_of(results: [GroupResult], records: Survey) -> Bool {
 }
 
 // `max_steps` limits the work of counting each group.
-pub fn analyze(records: Survey, max_steps: Int) -> Analysis {
-  claim result.verdicts == records.verdicts()
-  claim are_groups_of(result.groups, records)
+pub fn analyze(survey: Survey, max_steps: Int) -> Analysis {
+  claim result.verdicts == survey.verdicts()
+  claim are_groups_of(result.groups, survey)
   claim every each in result.groups { each.is_fullest() and each.is_tallied() }
 
   // No way is outside the bounds.
   claim every way: List<Pair> {
-    if records.is_way(way) {
-      result.fewest_animals <= records.animals_in(way) <= result.most_animals
+    if survey.is_way(way) {
+      result.fewest_animals <= survey.animals_in(way) <= result.most_animals
     }
   }
 
   // Each bound is reached: by the way that's shown, and by the confirmed pairs alone.
-  claim records.is_way(result.fullest.pairs)
-    and records.animals_in(result.fullest.pairs) == result.fewest_animals
-  claim records.is_way(records.confirmed.pairs)
-    and records.animals_in(records.confirmed.pairs) == result.most_animals
+  claim survey.is_way(result.fullest.pairs)
+    and survey.animals_in(result.fullest.pairs) == result.fewest_animals
+  claim survey.is_way(survey.confirmed.pairs)
+    and survey.animals_in(survey.confirmed.pairs) == result.most_animals
 
   // There's a tally if every group was counted. It's exact, and runs from one bound to the other.
   claim (result.tally is none) == any each in result.groups { each.counts is none }
@@ -79,35 +79,35 @@ pub fn analyze(records: Survey, max_steps: Int) -> Analysis {
     tally.most_animals == result.most_animals
       and tally.ways.size == result.most_animals - result.fewest_animals + 1
       and every pairs: List<Pair> {
-        if records.is_listed_by(pairs) { tally.is_of(pairs) }
+        if survey.is_listed_by(pairs) { tally.is_of(pairs) }
       }
   }
 
   // The report relies on this order to name the extra joins.
-  claim records.confirmed.pairs.is_prefix_of(result.fullest.pairs)
+  claim survey.confirmed.pairs.is_prefix_of(result.fullest.pairs)
 
-  verdicts = records.verdicts()
+  verdicts = survey.verdicts()
 
-  results = analyze_groups(records, possible_pairs(verdicts), max_steps)
-  fullest = fullest_way(records, results)
-  most_animals = records.most_animals()
+  results = analyze_groups(survey, possible_pairs(verdicts), max_steps)
+  fullest = fullest_way(survey, results)
+  most_animals = survey.most_animals()
   Analysis {
     verdicts,
-    tally: whole_tally(proof_only(records), results, most_animals),
+    tally: whole_tally(proof_only(survey), results, most_animals),
     groups: results,
-    fewest_animals: records.lefts.size + records.rights.size - fullest.pairs.size,
+    fewest_animals: survey.lefts.size + survey.rights.size - fullest.pairs.size,
     most_animals,
     fullest,
   }
 }
 
-fn analyze_groups(records: Survey, possible: [Pair], max_steps: Int) -> List<GroupResult> {
-  proved require every pair: Pair { possible.has(pair) == records.allows(pair) }
+fn analyze_groups(survey: Survey, possible: [Pair], max_steps: Int) -> List<GroupResult> {
+  proved require every pair: Pair { possible.has(pair) == survey.allows(pair) }
 
-  claim are_groups_of(result, records)
+  claim are_groups_of(result, survey)
   claim every each in result { each.is_fullest() and each.is_tallied() }
 
-  all = groups.split(records.lefts.size, records.rights.size, possible)
+  all = groups.split(survey.lefts.size, survey.rights.size, possible)
   results = all.map(group => analyze_group(group, max_steps))
   results
 }
@@ -139,8 +139,8 @@ fn Counts.add_up(self) -> Bool {
   in_tally == in_pairs
 }
 
-fn whole_tally(records: ProofOnly<Survey>, results: [GroupResult], most_animals: Int) -> Tally? {
-  proved require are_groups_of(results, records)
+fn whole_tally(survey: ProofOnly<Survey>, results: [GroupResult], most_animals: Int) -> Tally? {
+  proved require are_groups_of(results, survey)
   proved require every each in results { each.is_tallied() }
 
   claim (result is none) == any each in results { each.counts is none }
@@ -148,7 +148,7 @@ fn whole_tally(records: ProofOnly<Survey>, results: [GroupResult], most_animals:
     tally.most_animals == most_animals
       and tally.ways.size == results.sum(each => each.most_pairs.size) + 1
       and every pairs: List<Pair> {
-        if records.is_listed_by(pairs) { tally.is_of(pairs) }
+        if survey.is_listed_by(pairs) { tally.is_of(pairs) }
       }
   }
 
@@ -157,26 +157,26 @@ fn whole_tally(records: ProofOnly<Survey>, results: [GroupResult], most_animals:
     invariant whole.most_animals + results[at..].sum(own => own.group.members.size) == most_animals
     invariant whole.ways.size == results[..at].sum(own => own.most_pairs.size) + 1
     invariant every pairs: List<Pair> {
-      if records.is_listed_by(pairs) { whole.is_of(by_group(pairs, results, at)) }
+      if survey.is_listed_by(pairs) { whole.is_of(by_group(pairs, results, at)) }
     }
 
     own = (try each.counts).tally
     spec before = whole
     whole = whole.beside(own)
     prove every pairs: List<Pair> {
-      if records.is_listed_by(pairs) { whole.is_of(by_group(pairs, results, at + 1)) }
+      if survey.is_listed_by(pairs) { whole.is_of(by_group(pairs, results, at + 1)) }
     } by {
       (earlier, next) = (by_group(pairs, results, at), pairs.filter(pair => each.group.has(pair)))
-      groups_share_out_the_pairs(records, pairs, results, at)
-      next_group_is_apart(records, pairs, results, at)
+      groups_share_out_the_pairs(survey, pairs, results, at)
+      next_group_is_apart(survey, pairs, results, at)
       prove before.is_of(earlier) and own.is_of(next)
     }
   }
 
   prove every pairs: List<Pair> {
-    if records.is_listed_by(pairs) { whole.is_of(pairs) }
+    if survey.is_listed_by(pairs) { whole.is_of(pairs) }
   } by {
-    groups_share_out_the_pairs(records, pairs, results, results.size)
+    groups_share_out_the_pairs(survey, pairs, results, results.size)
     tally_ignores_order(whole, by_group(pairs, results, results.size), pairs)
   }
 
@@ -184,31 +184,28 @@ fn whole_tally(records: ProofOnly<Survey>, results: [GroupResult], most_animals:
 }
 
 // The confirmed pairs, and then each group's most pairs.
-fn fullest_way(records: Survey, results: [GroupResult]) -> Joining {
-  proved require are_groups_of(results, records)
+fn fullest_way(survey: Survey, results: [GroupResult]) -> Joining {
+  proved require are_groups_of(results, survey)
   proved require every each in results { each.is_fullest() }
 
-  claim records.is_way(result.pairs) and records.confirmed.pairs.is_prefix_of(result.pairs)
-  claim result.pairs.size
-    == records.confirmed.pairs.size + results.sum(each => each.most_pairs.size)
+  claim survey.is_way(result.pairs) and survey.confirmed.pairs.is_prefix_of(result.pairs)
+  claim result.pairs.size == survey.confirmed.pairs.size + results.sum(each => each.most_pairs.size)
   claim every way: List<Pair> {
-    if records.is_way(way) {
-      records.confirmed.pairs.size <= way.size <= result.pairs.size
-    }
+    if survey.is_way(way) { survey.confirmed.pairs.size <= way.size <= result.pairs.size }
   }
 
-  var all = copy records.confirmed
+  var all = copy survey.confirmed
   for at, each in results {
     invariant all.pairs.size
-      == records.confirmed.pairs.size + results[..at].sum(own => own.most_pairs.size)
+      == survey.confirmed.pairs.size + results[..at].sum(own => own.most_pairs.size)
 
     all = with_pairs(all, each.most_pairs)
   }
 
   prove every way: List<Pair> {
-    if records.is_way(way) { records.confirmed.pairs.size <= way.size <= all.pairs.size }
+    if survey.is_way(way) { survey.confirmed.pairs.size <= way.size <= all.pairs.size }
   } by {
-    size_of_a_way(way, records, results)
+    size_of_a_way(way, survey, results)
   }
 
   all

@@ -1,9 +1,9 @@
 import ./model { random_survey }
 
 test "the bounds and the tally are those of a list of every way" (seed: u32) {
-  (records, ways) = random_survey(seed)
-  found = analyze(records, Int.max_value())
-  animals = ways.map(way => records.lefts.size + records.rights.size - way.size)
+  (survey, ways) = random_survey(seed)
+  found = analyze(survey, Int.max_value())
+  animals = ways.map(way => survey.lefts.size + survey.rights.size - way.size)
   expect found.fewest_animals == animals.min() and found.most_animals == animals.max()
   expect ways.any(way => Set.of(way) == Set.of(found.fullest.pairs))
 
@@ -18,8 +18,8 @@ test "with too little effort, the bounds are the same and no tally is partial" (
   seed: u32,
   steps: u16,
 ) {
-  (records, _) = random_survey(seed)
-  (quick, full) = (analyze(records, steps), analyze(records, Int.max_value()))
+  (survey, _) = random_survey(seed)
+  (quick, full) = (analyze(survey, steps), analyze(survey, Int.max_value()))
   expect quick.fewest_animals == full.fewest_animals and quick.most_animals == full.most_animals
   expect quick.tally is none or quick.tally == full.tally
 }

@@ -19,30 +19,30 @@ pub spec fn touches(flanks: [Flank], pair: Pair) -> Bool {
 pub spec data TwoWays { a: List<Pair>, b: List<Pair> }
 
 // Both are ways of joining the records, and the settled flanks' photographs can't tell them apart.
-pub spec fn TwoWays.fit_one_result(self, records: Survey, settled: [Flank]) -> Bool {
-  records.is_way(@a) and records.is_way(@b) and every pair: Pair {
+pub spec fn TwoWays.fit_one_result(self, survey: Survey, settled: [Flank]) -> Bool {
+  survey.is_way(@a) and survey.is_way(@b) and every pair: Pair {
     if touches(settled, pair) { @a.has(pair) == @b.has(pair) }
   }
 }
 
-pub spec fn TwoWays.gap(self, records: Survey) -> Int {
-  records.animals_in(@a) - records.animals_in(@b)
+pub spec fn TwoWays.gap(self, survey: Survey) -> Int {
+  survey.animals_in(@a) - survey.animals_in(@b)
 }
 
 // Whatever the settled flanks' photographs show, the gap is then no wider than this, and some
 // result leaves exactly this.
-pub spec fn is_widest_gap(gap: Int, records: Survey, settled: [Flank]) -> Bool {
+pub spec fn is_widest_gap(gap: Int, survey: Survey, settled: [Flank]) -> Bool {
   (every two: TwoWays {
-    if two.fit_one_result(records, settled) { two.gap(records) <= gap }
+    if two.fit_one_result(survey, settled) { two.gap(survey) <= gap }
   })
     and any two: TwoWays {
-      two.fit_one_result(records, settled) and two.gap(records) == gap
+      two.fit_one_result(survey, settled) and two.gap(survey) == gap
     }
 }
 
-pub spec fn are_left(open: [Pair], records: Survey, settled: [Flank]) -> Bool {
+pub spec fn are_left(open: [Pair], survey: Survey, settled: [Flank]) -> Bool {
   every pair: Pair {
-    open.has(pair) == (records.allows(pair) and not touches(settled, pair))
+    open.has(pair) == (survey.allows(pair) and not touches(settled, pair))
   }
 }
 
@@ -58,29 +58,29 @@ pub spec fn Doubt.is_of(self, open: [Pair]) -> Bool {
 pub proof fn the_pairings_left_give_the_gap(
   doubt: Doubt,
   open: [Pair],
-  records: Survey,
+  survey: Survey,
   settled: [Flank],
 ) {
-  require doubt.is_of(open), are_left(open, records, settled), open.size <= Size.max_items()
+  require doubt.is_of(open), are_left(open, survey, settled), open.size <= Size.max_items()
 
-  claim is_widest_gap(doubt.gap, records, settled)
+  claim is_widest_gap(doubt.gap, survey, settled)
 
   prove every two: TwoWays {
-    if two.fit_one_result(records, settled) { two.gap(records) <= doubt.gap }
+    if two.fit_one_result(survey, settled) { two.gap(survey) <= doubt.gap }
   } by {
-    no_result_leaves_more(two, doubt, open, records, settled)
+    no_result_leaves_more(two, doubt, open, survey, settled)
   }
 
   prove every way: List<Pair> {
     if is_way_of(way, open) {
       any two: TwoWays {
-        two.fit_one_result(records, settled) and two.gap(records) == way.size
+        two.fit_one_result(survey, settled) and two.gap(survey) == way.size
       }
     }
   } by {
     // This is the result in which no settled flank has a partner on record.
-    two = TwoWays { a: records.confirmed.pairs, b: records.confirmed.pairs + way }
-    prove two.fit_one_result(records, settled) and two.gap(records) == way.size
+    two = TwoWays { a: survey.confirmed.pairs, b: survey.confirmed.pairs + way }
+    prove two.fit_one_result(survey, settled) and two.gap(survey) == way.size
   }
 }
 

@@ -75,7 +75,7 @@ pub fn random_survey(seed: u32) -> (Survey, List<List<Pair>>) {
   })
 
   ways = every_way(allowed).filter(way => confirmed.pairs.all(pair => way.has(pair)))
-  records = Survey {
+  survey = Survey {
     lefts: lefts.map(identity),
     rights: rights.map(identity),
     cameras: ["A", "B", "C", "D"],
@@ -84,5 +84,5 @@ pub fn random_survey(seed: u32) -> (Survey, List<List<Pair>>) {
     assumed: rules.usual,
   }
 
-  (records, ways)
+  (survey, ways)
 }

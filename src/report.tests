@@ -20,14 +20,14 @@ fn read(drawn_survey: Drawn) -> Survey {
 // Returns whether each group was counted.
 fn compare_with_model(seed: u32, max_steps: Int) -> List<Bool> {
   drawn_survey = drawn.draw(seed)
-  records = read(drawn_survey)
-  found = analysis.analyze(records, max_steps)
+  survey = read(drawn_survey)
+  found = analysis.analyze(survey, max_steps)
   are_counted = found.groups.map(each => each.counts is not none)
   uncounted = List.filled_by(found.groups.size, at => at).filter(at => not are_counted[at])
 
-  shown = text(records, found)
+  shown = text(survey, found)
   expect expected.words(shown) == expected.report(drawn_survey, shown, uncounted)
-  expect listing.text(records, found) == expected.pairings(drawn_survey, uncounted)
+  expect listing.text(survey, found) == expected.pairings(drawn_survey, uncounted)
   are_counted
 }
 

@@ -1,20 +1,20 @@
 // Why the groups' bounds and tallies make up those of the whole survey.
 part of analysis
 
-proof fn size_of_a_way(way: List<Pair>, records: Survey, results: [GroupResult]) {
-  require way.size <= 1 << 48, records.is_way(way), are_groups_of(results, records)
+proof fn size_of_a_way(way: List<Pair>, survey: Survey, results: [GroupResult]) {
+  require way.size <= 1 << 48, survey.is_way(way), are_groups_of(results, survey)
   require every each in results { each.is_fullest() }
 
-  claim records.confirmed.pairs.size <= way.size
-  claim way.size <= records.confirmed.pairs.size + results.sum(each => each.most_pairs.size)
+  claim survey.confirmed.pairs.size <= way.size
+  claim way.size <= survey.confirmed.pairs.size + results.sum(each => each.most_pairs.size)
 
-  pigeonhole(records.confirmed.pairs, pair => pair, way)
+  pigeonhole(survey.confirmed.pairs, pair => pair, way)
   pigeonhole(
-    way.filter(pair => records.confirmed.pairs.has(pair)),
+    way.filter(pair => survey.confirmed.pairs.has(pair)),
     pair => pair,
-    records.confirmed.pairs,
+    survey.confirmed.pairs,
   )
-  extra = way.filter(pair => not records.confirmed.pairs.has(pair))
+  extra = way.filter(pair => not survey.confirmed.pairs.has(pair))
   groups_limit_a_way(extra, results)
 }
 
@@ -43,12 +43,12 @@ spec fn by_group(pairs: [Pair], results: [GroupResult], limit: Int) -> [Pair] {
 }
 
 proof fn groups_share_out_the_pairs(
-  records: Survey,
+  survey: Survey,
   pairs: [Pair],
   results: [GroupResult],
   limit: Int,
 ) {
-  require are_groups_of(results, records), records.is_listed_by(pairs), 0 <= limit <= results.size
+  require are_groups_of(results, survey), survey.is_listed_by(pairs), 0 <= limit <= results.size
   decreases limit
 
   claim counting.has_no_repeats(by_group(pairs, results, limit))
@@ -62,7 +62,7 @@ proof fn groups_share_out_the_pairs(
     each = results[limit - 1]
     (earlier, next) =
       (by_group(pairs, results, limit - 1), pairs.filter(pair => each.group.has(pair)))
-    groups_share_out_the_pairs(records, pairs, results, limit - 1)
+    groups_share_out_the_pairs(survey, pairs, results, limit - 1)
     prove each.group.is_listed_by(next)
     prove every pair in next { not earlier.has(pair) }
   }
@@ -70,14 +70,14 @@ proof fn groups_share_out_the_pairs(
   pigeonhole(by_group(pairs, results, limit), pair => pair, pairs)
 }
 
-proof fn next_group_is_apart(records: Survey, pairs: [Pair], results: [GroupResult], at: Int) {
-  require are_groups_of(results, records), records.is_listed_by(pairs), 0 <= at < results.size
+proof fn next_group_is_apart(survey: Survey, pairs: [Pair], results: [GroupResult], at: Int) {
+  require are_groups_of(results, survey), survey.is_listed_by(pairs), 0 <= at < results.size
 
   spec next = pairs.filter(pair => results[at].group.has(pair))
   claim results[at].group.is_listed_by(next)
   claim counting.are_apart(by_group(pairs, results, at), next)
 
-  groups_share_out_the_pairs(records, pairs, results, at)
+  groups_share_out_the_pairs(survey, pairs, results, at)
 }
 
 proof fn tally_ignores_order(tally: Tally, a: [Pair], b: [Pair]) {

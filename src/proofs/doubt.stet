@@ -6,13 +6,13 @@ proof fn no_result_leaves_more(
   two: TwoWays,
   doubt: Doubt,
   open: [Pair],
-  records: Survey,
+  survey: Survey,
   settled: [Flank],
 ) {
-  require two.fit_one_result(records, settled)
-  require doubt.is_of(open), are_left(open, records, settled), open.size <= Size.max_items()
+  require two.fit_one_result(survey, settled)
+  require doubt.is_of(open), are_left(open, survey, settled), open.size <= Size.max_items()
 
-  claim two.gap(records) <= doubt.gap
+  claim two.gap(survey) <= doubt.gap
 
   extra = two.b.filter(pair => not two.a.has(pair))
   prove is_way_of(extra, open)

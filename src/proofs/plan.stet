@@ -4,14 +4,14 @@ part of plan
 // A flank with no pairing left makes no difference, and settling any other lessens the doubt.
 proof fn what_a_step_leaves(
   step: Step,
-  records: Survey,
+  survey: Survey,
   since: Moment?,
   seen: [List<Flank>],
   open: [Pair],
   now: Doubt,
 ) {
-  require step.is_taken(records, since, open),
-    are_seen(seen, records, since),
+  require step.is_taken(survey, since, open),
+    are_seen(seen, survey, since),
     step.camera < seen.size,
     now.is_of(open)
 
