@@ -165,9 +165,9 @@ fn find_best(all: [Target]) -> Size {
 // The fewest and the most animals that the whole survey would allow after this finding.
 pub fn animals_after(found: Analysis, target: Target, finding: Finding) -> (Int, Int) {
   own = found.groups[target.group]
-  var settled: List<Int> = [target.member]
-  if finding.partner is some(partner) { settled.push(partner) }
-  new_joins = settled.size - 1
-  lost_joins = own.most_pairs.size - (own.group.most_pairs(absent: settled).size + new_joins)
+  var shown: List<Int> = [target.member]
+  if finding.partner is some(partner) { shown.push(partner) }
+  new_joins = shown.size - 1
+  lost_joins = own.most_pairs.size - (own.group.most_pairs(absent: shown).size + new_joins)
   (found.fewest_animals + lost_joins, found.most_animals - new_joins)
 }

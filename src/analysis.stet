@@ -116,7 +116,7 @@ fn analyze_group(group: Group, max_steps: Int) -> GroupResult {
   claim result.group == group and result.is_fullest() and result.is_tallied()
 
   most_pairs = group.most_pairs()
-  sweep = Sweep.plan(group, order.choose(group), max_steps)
+  sweep = Sweep.build(group, order.choose(group), max_steps)
     else return GroupResult { group, most_pairs, counts: none }
   tally = Tally { most_animals: group.members.size, ways: sweep.ways_by_joins() }
   if tally.ways.size != most_pairs.size + 1 { panic("the tally ends where the bounds do") }
@@ -152,7 +152,7 @@ fn whole_tally(survey: ProofOnly<Survey>, results: [GroupResult], most_animals: 
       }
   }
 
-  var whole = Tally.settled(most_animals - results.sum(each => each.group.members.size))
+  var whole = Tally.ungrouped(most_animals - results.sum(each => each.group.members.size))
   for at, each in results {
     invariant whole.most_animals + results[at..].sum(own => own.group.members.size) == most_animals
     invariant whole.ways.size == results[..at].sum(own => own.most_pairs.size) + 1

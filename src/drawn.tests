@@ -5,7 +5,7 @@
 import random
 import ./joining { Pair }
 import ./rules { AgeClass, Sex }
-import ./survey { Side, Status }
+import ./survey { Side, SiteStatus }
 
 const ticks_per_day = 4
 pub const dates: List<Text> = ["2028-02-28", "2028-02-29", "2028-03-01"]
@@ -29,7 +29,7 @@ pub data Drawn {
   rights: List<Record> = [],
   left_out: List<Record> = [],  // by a period
   confirmed: List<Pair> = [],
-  sites: Map<Int, Status> = Map(),
+  sites: Map<Int, SiteStatus> = Map(),
   photos_csv: Text,
   distances_csv: Text,
   confirmed_csv: Text,
@@ -143,7 +143,7 @@ fn Drawn.draw_sites(edit self, edit rng: random.Rng) {
   @sites_csv = header(["status", "notes", "camera"], edit rng)
   for _ in 0..rng.below(4) {
     camera = rng.below(cameras.size)
-    if not @sites.has(camera) { @sites[camera] = Status.all[rng.below(2)] }
+    if not @sites.has(camera) { @sites[camera] = SiteStatus.all[rng.below(2)] }
     @sites_csv += "{respell(@sites[camera].name, edit rng)},,{vary(cameras[camera], edit rng)}\n"
     @sites_csv += blank_rows(edit rng)
   }

@@ -165,7 +165,7 @@ pub fn report(survey: Drawn, shown: Str, uncounted: [Int] = []) -> Text {
     out += " Group {at + 1}: {group_section(survey, group, uncounted.has(at))}"
   }
 
-  words("{out} {settled(survey)}")
+  words("{out} {ungrouped_section(survey)}")
 }
 
 const caution = "These are counts of the ways that the records can be joined. The ways aren't "
@@ -290,7 +290,7 @@ fn group_section(survey: Drawn, group: [Pair], is_uncounted: Bool) -> Text {
   "{span(ways, all.size)} animals, {ways.size.with_commas()} ways {sides} {tally(ways, all.size)}"
 }
 
-fn settled(survey: Drawn) -> Text {
+fn ungrouped_section(survey: Drawn) -> Text {
   placed = members(survey, possible(survey) + survey.confirmed)
   alone = flanks(survey).filter(flank => not placed.has(flank)).map(flank => flank.label(survey))
   count = survey.confirmed.size + alone.size

@@ -4,7 +4,7 @@ import ./joining { Joining, Pair }
 import ./naming
 import ./rules { Assumptions, Camera, Distances, Photo }
 import ./sheet { BadInput, Row, Sheet }
-import ./survey { Identity, Side, Status, Survey }
+import ./survey { Identity, Side, SiteStatus, Survey }
 import ./wording
 
 // Files are added in this order, since the later ones refer to the photographs' names.
@@ -22,7 +22,7 @@ pub type Draft {
   cameras: Named<Text> = Named {},
   distances: Distances = Distances.new(),
   confirmed: Joining = Joining.new(),
-  sites: Map<Camera, Status> = Map(),
+  sites: Map<Camera, SiteStatus> = Map(),
   photos_file: Text = "",
   first_mistake: BadInput? = none,
 }
@@ -149,7 +149,7 @@ fn Draft.add_confirmed(edit self, row: Row) {
 
 fn Draft.add_site(edit self, row: Row) {
   name = row.name("camera")
-  status = row.parse("status", "fixed or barred", cell => Status.from_name(cell.lower_ascii()))
+  status = row.parse("status", "fixed or barred", cell => SiteStatus.from_name(cell.lower_ascii()))
   camera = @camera(name)
   if @sites.get_or_insert(camera, status) != status {
     fail row.problem("{@cameras.items[camera]} can't be both fixed and barred")

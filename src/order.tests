@@ -6,7 +6,7 @@ import ./tally
 
 fn total_ways(size: Size, possible: [Pair]) -> Text {
   [group] = groups.split(size, size, possible) else panic("they're all linked")
-  sweep = Sweep.plan(group, choose(group), 10_000_000) else panic("the order is a poor one")
+  sweep = Sweep.build(group, choose(group), 10_000_000) else panic("the order is a poor one")
   "{tally.Tally { most_animals: 2 * size, ways: sweep.ways_by_joins() }.total()}"
 }
 

@@ -18,7 +18,8 @@ pub data Plan {
   has_ended_early: Bool,  // with fewer cameras than were asked for
 }
 
-pub spec fn has_seen(survey: Survey, camera: Camera, flank: Flank, since: Moment?) -> Bool {
+// The camera photographed this flank, from `since` on.
+pub spec fn saw(survey: Survey, camera: Camera, flank: Flank, since: Moment?) -> Bool {
   identities = if flank.side == :left { survey.lefts } else { survey.rights }
   flank.number < identities.size and any photo in identities[flank.number].photos {
     photo.camera == camera and if since is some(start) { start <= photo.time }
@@ -29,7 +30,7 @@ pub spec fn has_seen(survey: Survey, camera: Camera, flank: Flank, since: Moment
 pub spec fn Step.settles_its_flanks(self, survey: Survey, since: Moment?, open: [Pair]) -> Bool {
   every flank: Flank {
     @settled.has(flank)
-      == (has_seen(survey, @camera, flank, since)
+      == (saw(survey, @camera, flank, since)
         and any pair in open { flank == left_of(pair) or flank == right_of(pair) })
   }
 }
@@ -164,7 +165,7 @@ fn fixed_cameras(survey: Survey) -> List<Camera> {
 }
 
 fn flanks_seen(survey: Survey, camera: Camera, since: Moment?) -> List<Flank> {
-  claim every flank: Flank { result.has(flank) == has_seen(survey, camera, flank, since) }
+  claim every flank: Flank { result.has(flank) == saw(survey, camera, flank, since) }
 
   survey.flanks().filter(
     flank => flank.identity(survey).photos
@@ -179,7 +180,7 @@ fn is_recent(photo: Photo, since: Moment?) -> Bool {
 
 spec fn are_seen(seen: [List<Flank>], survey: Survey, since: Moment?) -> Bool {
   seen.size == survey.cameras.size and every camera, flanks in seen {
-    every flank: Flank { flanks.has(flank) == has_seen(survey, camera, flank, since) }
+    every flank: Flank { flanks.has(flank) == saw(survey, camera, flank, since) }
   }
 }
 

@@ -23,7 +23,7 @@ pub fn text(survey: Survey, found: Analysis) -> Text {
     evidence(survey, found),
   ]
   for at, each in found.groups { sections.push(group_section(survey, at + 1, each)) }
-  sections.push(settled(survey, found))
+  sections.push(ungrouped_section(survey, found))
   sections.join("\n")
 }
 
@@ -143,7 +143,7 @@ fn group_section(survey: Survey, group_number: Int, found: GroupResult) -> Text 
 }
 
 // The animals that are the same in every way. With the groups' animals, they make up the bounds.
-fn settled(survey: Survey, found: Analysis) -> Text {
+fn ungrouped_section(survey: Survey, found: Analysis) -> Text {
   pairs = survey.confirmed.pairs
   var placed = Set.of(found.groups.flat_map(each => each.group.members))
   for pair in pairs { placed.extend([left_of(pair), right_of(pair)]) }

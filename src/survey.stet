@@ -40,7 +40,7 @@ pub fn every_flank(left_count: Size, right_count: Size) -> List<Flank> {
 }
 
 // A camera that the staff have already decided to make two-sided, or one that can't be.
-pub type Status = fixed | barred
+pub type SiteStatus = fixed | barred
 
 pub data Survey {
   lefts: List<Identity>,
@@ -49,8 +49,8 @@ pub data Survey {
   distances: Distances,
   confirmed: Joining,
   assumed: Assumptions,
-  sites: Map<Camera, Status> = Map(),  // in the order of their file
-  left_out: List<Identity> = [],       // those of either side that a period doesn't count
+  sites: Map<Camera, SiteStatus> = Map(),  // in the order of their file
+  left_out: List<Identity> = [],           // those of either side that a period doesn't count
 }
 
 pub fn Survey.flanks(self) -> List<Flank> { every_flank(@lefts.size, @rights.size) }

@@ -36,13 +36,13 @@ pub type Sweep { visits: List<Visit>, width: Size }
 
 // Finding and storing a move costs about this much. Counting it also keeps a tangled group with few
 // members from filling the memory.
-const steps_to_plan_a_move = 600
+const steps_to_build_a_move = 600
 
 // The number of paths through the whole sweep that make this many joins.
 pub spec fn Sweep.paths_with(self, joins: Int) -> Int { count_paths(@visits, 0, 0, joins) }
 
 // Returns none if counting would take more than about `max_steps` steps.
-pub fn Sweep.plan(group: Group, order: [Int], max_steps: Int) -> Sweep? {
+pub fn Sweep.build(group: Group, order: [Int], max_steps: Int) -> Sweep? {
   require order.size == group.members.size
 
   // There's one path for each way, whatever the order.
@@ -60,7 +60,7 @@ pub fn Sweep.plan(group: Group, order: [Int], max_steps: Int) -> Sweep? {
   )
 
   // Counting goes over each move about once for each member.
-  var moves_left = max_steps / (steps_to_plan_a_move + order.size * width)
+  var moves_left = max_steps / (steps_to_build_a_move + order.size * width)
   var visits = List<Visit>(), is_visited = List.filled(order.size, false)
   var kinds = List<List<Int>>(), states: List<List<u32>> = [[]]
   spec var layers: List<Layer> = [Layer { kind_of: order.map(_ => none), states: [[]] }]

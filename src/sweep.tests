@@ -8,7 +8,7 @@ import ./tally
 fn in_turn(group: Group) -> List<Int> { List.filled_by(group.members.size, at => at) }
 
 fn sweep_of(group: Group, order: [Int]) -> Sweep {
-  Sweep.plan(group, order, Int.max_value()) else panic("there's no limit")
+  Sweep.build(group, order, Int.max_value()) else panic("there's no limit")
 }
 
 fn agrees_with_the_model(size: Size, possible: [Pair], edit rng: random.Rng) {
@@ -77,10 +77,10 @@ test "counts beyond 64 bits are exact" {
   expect ways.size == 26 and "{ways[1]}" == "600" and "{ways[25]}" == "5706255282633466762357224"
 }
 
-test "a sweep that would take too long isn't planned" {
+test "a sweep that would take too long isn't built" {
   [group] = groups.split(4, 4, model.pairs_where(4, 4, (_, _) => true)) else panic("one group")
-  expect Sweep.plan(group, in_turn(group), each(0, 100, 10_000)) is none
-  expect Sweep.plan(group, in_turn(group), 100_000) is not none
+  expect Sweep.build(group, in_turn(group), each(0, 100, 10_000)) is none
+  expect Sweep.build(group, in_turn(group), 100_000) is not none
 }
 
 test "many flanks and a few are counted, whichever side has the many" {
@@ -88,7 +88,7 @@ test "many flanks and a few are counted, whichever side has the many" {
   [group] = groups.split(lefts, rights, model.pairs_where(lefts, rights, (_, _) => true))
     else panic("they're all linked")
   few_first = if lefts == 2 { in_turn(group) } else { in_turn(group).reversed() }
-  sweep = Sweep.plan(group, few_first, 1_000_000)
+  sweep = Sweep.build(group, few_first, 1_000_000)
   expect "{sweep?.ways_by_joins() else []}" == "[1, 400, 39800]"
 }
 
@@ -115,7 +115,7 @@ fn least_effort(group: Group, order: [Int]) -> Int {
   var too_little = 0, enough = 1 << 24
   while enough - too_little > 1 {
     steps = (too_little + enough) / 2
-    if Sweep.plan(group, order, steps) is none { too_little = steps } else { enough = steps }
+    if Sweep.build(group, order, steps) is none { too_little = steps } else { enough = steps }
   }
 
   enough

@@ -15,8 +15,8 @@ pub spec fn Tally.is_of(self, pairs: [Pair]) -> Bool {
     and count_ways(pairs, @ways.size) == 0
 }
 
-// Animals that are the same in every way.
-pub fn Tally.settled(animals: Int) -> Tally {
+// Animals that are in no group, and so are the same in every way.
+pub fn Tally.ungrouped(animals: Int) -> Tally {
   claim result.most_animals == animals and result.ways.size == 1 and result.is_of([])
 
   Tally { most_animals: animals, ways: [big.Nat.from_u64(1)] }
