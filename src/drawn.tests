@@ -60,7 +60,7 @@ pub fn draw(seed: u32) -> Drawn {
 }
 
 fn header(columns: [Text], edit rng: random.Rng) -> Text {
-  row = columns.map(column => retype(column, edit rng)).join(",")
+  row = columns.map(column => vary_case_and_spacing(column, edit rng)).join(",")
   blank_rows(edit rng) + "{row}\n" + blank_rows(edit rng)
 }
 
@@ -84,7 +84,8 @@ fn Drawn.draw_distances(edit self, edit rng: random.Rng) {
       for _ in 0..1 + rng.below(2) {
         (from, to) = if rng.chance(0.5) { (a, b) } else { (b, a) }
         cell = "{km}" + ["", ".0", ".0009"][rng.below(3)]
-        @distances_csv += "{cell},{vary(cameras[from], edit rng)},{paste(cameras[to], edit rng)}\n"
+        @distances_csv += "{cell},{vary_everything(cameras[from], edit rng)},"
+          + "{add_tabs_and_marks(cameras[to], edit rng)}\n"
         @distances_csv += blank_rows(edit rng)
       }
     }
@@ -110,12 +111,20 @@ fn Drawn.draw_photograph(edit self, vagueness: F64, edit rng: random.Rng) {
     (@lefts + @rights).any(record => record.shots.any(other => other.camera == shot.camera))
   camera = cameras[shot.camera]
   cells: List<Text> = [
-    if is_camera_known { vary(camera, edit rng) } else { paste(camera, edit rng) },
-    respell(if rng.chance(0.5) { side.name } else { side.name[..1] }, edit rng),
-    if earlier.is_empty() { paste(name, edit rng) } else { vary(name, edit rng) },
+    if is_camera_known {
+      vary_everything(camera, edit rng)
+    } else {
+      add_tabs_and_marks(camera, edit rng)
+    },
+    vary_case(if rng.chance(0.5) { side.name } else { side.name[..1] }, edit rng),
+    if earlier.is_empty() {
+      add_tabs_and_marks(name, edit rng)
+    } else {
+      vary_everything(name, edit rng)
+    },
     ["", "wet", "\"limping,\nand wet\""][rng.below(3)],
-    if shot.sex == :unknown and rng.chance(0.5) { "" } else { respell(shot.sex.name, edit rng) },
-    if shot.age == :unknown and rng.chance(0.5) { "" } else { respell(shot.age.name, edit rng) },
+    if shot.sex == :unknown and rng.chance(0.5) { "" } else { vary_case(shot.sex.name, edit rng) },
+    if shot.age == :unknown and rng.chance(0.5) { "" } else { vary_case(shot.age.name, edit rng) },
     if rng.chance(0.5) { shot.time() } else { shot.time()[..16].replace(" ", "T") },
   ]
   @photos_csv += cells.join(",") + ["\n", "\r\n"][rng.below(2)]
@@ -133,8 +142,8 @@ fn Drawn.draw_confirmed(edit self, edit rng: random.Rng) {
   pair = Pair { left: rng.below(@lefts.size), right: rng.below(@rights.size) }
   if @confirmed.any(own => (own.left == pair.left) != (own.right == pair.right)) { return }
   @confirmed.push_unique(pair)
-  right = vary(@rights[pair.right].name, edit rng)
-  @confirmed_csv += "{right},{vary(@lefts[pair.left].name, edit rng)}\n"
+  right = vary_everything(@rights[pair.right].name, edit rng)
+  @confirmed_csv += "{right},{vary_everything(@lefts[pair.left].name, edit rng)}\n"
   @confirmed_csv += blank_rows(edit rng)
 }
 
@@ -144,22 +153,25 @@ fn Drawn.draw_sites(edit self, edit rng: random.Rng) {
   for _ in 0..rng.below(4) {
     camera = rng.below(cameras.size)
     if not @sites.has(camera) { @sites[camera] = SiteStatus.all[rng.below(2)] }
-    @sites_csv += "{respell(@sites[camera].name, edit rng)},,{vary(cameras[camera], edit rng)}\n"
+    status = vary_case(@sites[camera].name, edit rng)
+    @sites_csv += "{status},,{vary_everything(cameras[camera], edit rng)}\n"
     @sites_csv += blank_rows(edit rng)
   }
 }
 
-pub fn respell(word: Str, edit rng: random.Rng) -> Text {
+// The same word in any case, and perhaps with spaces around it. Any cell that's a word allows this.
+pub fn vary_case(word: Str, edit rng: random.Rng) -> Text {
   [copy word, word.upper_ascii(), " {word.lower_ascii()} "][rng.below(3)]
 }
 
 const spaces: List<Text> = [" ", "  ", "\u{a0}", " \u{202f}", "\u{3000}"]
 const unseen: List<Text> = ["\u{ad}", "\u{200b}", "\u{200d}", "\u{2060}", "\u{fe0f}", "\u{feff}"]
 
-// Another way to type or paste a name, which a person would read as the same one.
-pub fn retype(name: Str, edit rng: random.Rng) -> Text {
+// Also varies the kind and number of spaces, and adds characters that can't be seen. Only names
+// allow this, and a first mention is then shown as it was typed.
+pub fn vary_case_and_spacing(name: Str, edit rng: random.Rng) -> Text {
   var typed = ""
-  for letter in respell(name, edit rng).chars {
+  for letter in vary_case(name, edit rng).chars {
     typed += if letter == ' ' { spaces[rng.below(spaces.size)] } else { "{letter}" }
     if rng.chance(0.05) { typed += unseen[rng.below(unseen.size)] }
   }
@@ -172,7 +184,7 @@ const direction_marks = "\u{61c}\u{200e}\u{200f}\u{202a}\u{202b}\u{202c}\u{202d}
 
 // A name with the tabs and direction marks that pasting may bring. They don't change how it's
 // shown.
-pub fn paste(name: Str, edit rng: random.Rng) -> Text {
+pub fn add_tabs_and_marks(name: Str, edit rng: random.Rng) -> Text {
   if rng.chance(0.5) { return name }
   var letters = " {name} ".chars.map(c => if c == ' ' and rng.chance(0.5) { '\t' } else { c })
   for mark in rng.sample(direction_marks.char_list(), rng.below(4)) {
@@ -182,8 +194,10 @@ pub fn paste(name: Str, edit rng: random.Rng) -> Text {
   letters.map(letter => "{letter}").join("")
 }
 
-// A later mention of a name, which is never shown, and so may differ in both ways.
-fn vary(name: Str, edit rng: random.Rng) -> Text { paste(retype(name, edit rng), edit rng) }
+// A later mention of a name, which is never shown, and so may have all of these differences.
+fn vary_everything(name: Str, edit rng: random.Rng) -> Text {
+  add_tabs_and_marks(vary_case_and_spacing(name, edit rng), edit rng)
+}
 
 pub fn Drawn.records(self, side: Side) -> [Record] {
   if side == :left { @lefts } else { @rights }

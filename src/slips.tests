@@ -2,7 +2,7 @@
 // so none of this calls the code that looks for them.
 import random
 import unicode
-import ./drawn { Drawn, paste, respell, retype }
+import ./drawn { Drawn, add_tabs_and_marks, vary_case, vary_case_and_spacing }
 import ./survey { Side }
 
 fn one_of(choices: [Text], edit rng: random.Rng) -> Text { choices[rng.below(choices.size)] }
@@ -11,12 +11,12 @@ fn one_of(choices: [Text], edit rng: random.Rng) -> Text { choices[rng.below(cho
 pub fn placeholder(edit rng: random.Rng) -> Text {
   if rng.chance(0.6) {
     word = one_of(["unknown", "unidentified", "unk", "none", "na", "n/a"], edit rng)
-    return retype(word, edit rng)
+    return vary_case_and_spacing(word, edit rng)
   }
 
   var marks = one_of(["?", "-", "."], edit rng)
   for _ in 0..rng.below(5) { marks += one_of(["?", "-", ".", " "], edit rng) }
-  retype(marks, edit rng)
+  vary_case_and_spacing(marks, edit rng)
 }
 
 // The letters and numbers of some names, with spaces between them. No two are alike, though many
@@ -50,8 +50,9 @@ pub fn look_alikes(seed: u32) -> (Text, Int, Text) {
   for _ in 0..rng.below(30) {
     (side, design) = (Side.all[rng.below(2)], one_of(designs, edit rng))
     name = punctuate(design, edit rng)
-    typed = retype(name, edit rng)
-    rows += "{paste(typed, edit rng)},{side},{["f", "m"][Int(side)]},,2026-02-01 10:00,Ford\n"
+    typed = vary_case_and_spacing(name, edit rng)
+    sex = ["f", "m"][Int(side)]
+    rows += "{add_tabs_and_marks(typed, edit rng)},{side},{sex},,2026-02-01 10:00,Ford\n"
     if not firsts.any(first => first.side == side and first.name == name) {
       firsts.push(Spelling { side, design, name, typed })
     }
@@ -77,10 +78,10 @@ const other_statuses: List<Text> = [
 // status of each row that doesn't confirm its pair.
 pub fn with_statuses(survey: Drawn, seed: u32) -> (Text, List<(Int, Text)>) {
   var rng = random.new(seed), doubted = List<(Int, Text)>()
-  var rows: List<List<Text>> = [[retype("status", edit rng), "left", "right"]]
+  var rows: List<List<Text>> = [[vary_case_and_spacing("status", edit rng), "left", "right"]]
   for pair in survey.confirmed + survey.confirmed {
     word = if rng.chance(0.7) { "confirmed" } else { one_of(other_statuses, edit rng) }
-    status = respell(word, edit rng)
+    status = vary_case(word, edit rng)
     rows.push([status, survey.lefts[pair.left].name, survey.rights[pair.right].name])
     if word != "confirmed" { doubted.push((rows.size, status.trim())) }
   }

@@ -33,7 +33,8 @@ test "a placeholder gets any survey refused, however it's typed" (seed: u32) wit
   var rng = random.new(seed), survey = drawn.draw(seed)
   (name, line) = (slips.placeholder(edit rng), survey.photos_csv.count("\n") + 1)
   side = ["left", "right"][rng.below(2)]
-  survey.photos_csv += "Ford,{side},{drawn.paste(name, edit rng)},,,,{drawn.dates[0]} 10:00\n"
+  pasted = drawn.add_tabs_and_marks(name, edit rng)
+  survey.photos_csv += "Ford,{side},{pasted},,,,{drawn.dates[0]} 10:00\n"
   with_files(Files.of_drawn(survey), () => {
     for output in every_output {
       expect run_command("{all_records} {survey.options()} {output}")
