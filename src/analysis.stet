@@ -108,8 +108,7 @@ fn analyze_groups(survey: Survey, possible: [Pair], max_steps: Int) -> List<Grou
   claim every each in result { each.is_fullest() and each.is_tallied() }
 
   all = groups.split(survey.lefts.size, survey.rights.size, possible)
-  results = all.map(group => analyze_group(group, max_steps))
-  results
+  all.map(group => analyze_group(group, max_steps))
 }
 
 fn analyze_group(group: Group, max_steps: Int) -> GroupResult {

@@ -61,7 +61,11 @@ pub proof fn the_pairings_left_give_the_gap(
   survey: Survey,
   settled: [Flank],
 ) {
-  require doubt.is_of(open), are_left(open, survey, settled), open.size <= Size.max_items()
+  require doubt.is_of(open), are_left(open, survey, settled)
+
+  // Every real list meets this, but a proof's lists have no limit unless they're given one. Without
+  // it, here and in `no_result_leaves_more`, the search for `plan.make`'s proof gives up.
+  require open.size <= Size.max_items()
 
   claim is_widest_gap(doubt.gap, survey, settled)
 

@@ -158,8 +158,13 @@ fn are_linked(a: Flank, b: Flank, pairings: Set<Pair>) -> Bool {
   }
 }
 
-// The pair that two members make, given in either order.
+// The pair that two members make, given in either order. A group's left members come first, so the
+// lower position is the left one.
 pub fn Group.pair(self, a: Size, b: Size) -> Pair {
+  claim if @are_partners(a, b) {
+    @members[min(a, b)] == left_of(result) and @members[max(a, b)] == right_of(result)
+  }
+
   Pair { left: @members[min(a, b)].number, right: @members[max(a, b)].number }
 }
 

@@ -114,7 +114,11 @@ data Candidate { prefix: Int, member: Int, work: F64 }
 // Returns none if it finds no order with less than `work_to_beat`.
 fn search(links: Links, work_to_beat: F64) -> List<Int>? {
   size = links.keys.size
-  beam_size = (search_steps / size / size / size).clamp(1, max_beam)
+
+  // In each of `size` rounds, a prefix tries up to `size` members, and each try goes over its
+  // kinds, of which there may be as many.
+  steps_per_prefix = size.pow(3)
+  beam_size = (search_steps / steps_per_prefix).clamp(1, max_beam)
   var beam: List<Prefix> = [Prefix.empty(links)]
   for _ in 0..size {
     var candidates = List<Candidate>()

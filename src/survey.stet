@@ -33,10 +33,8 @@ pub fn every_flank(left_count: Size, right_count: Size) -> List<Flank> {
     result.has(flank) == (flank.number < if flank.side == :left { left_count } else { right_count })
   }
 
-  all = List.filled_by(left_count, number => Flank { side: :left, number })
+  List.filled_by(left_count, number => Flank { side: :left, number })
     + List.filled_by(right_count, number => Flank { side: :right, number })
-
-  all
 }
 
 // A camera that the staff have already decided to make two-sided, or one that can't be.

@@ -1,8 +1,10 @@
 // Why the groups' bounds and tallies make up those of the whole survey.
 part of analysis
 
+// Every real list is within `Size.max_items()`, but a proof's lists have no limit unless they're
+// given one. This proof and the next hold without it, but their searches are then slow.
 proof fn size_of_a_way(way: List<Pair>, survey: Survey, results: [GroupResult]) {
-  require way.size <= 1 << 48, survey.is_way(way), are_groups_of(results, survey)
+  require way.size <= Size.max_items(), survey.is_way(way), are_groups_of(results, survey)
   require every each in results { each.is_fullest() }
 
   claim survey.confirmed.pairs.size <= way.size
@@ -19,7 +21,7 @@ proof fn size_of_a_way(way: List<Pair>, survey: Survey, results: [GroupResult]) 
 }
 
 proof fn groups_limit_a_way(way: [Pair], results: [GroupResult]) {
-  require joins_no_flank_twice(way), way.size <= 1 << 48
+  require joins_no_flank_twice(way), way.size <= Size.max_items()
   require every pair in way {
     any each in results { each.group.has(pair) }
   }

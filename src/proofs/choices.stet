@@ -151,7 +151,7 @@ proof fn ways_split_by_partner(
         }
       })
 
-  if limit == 0 {} else {
+  if limit > 0 {
     ways_split_by_partner(group, pairs, visitor, later, free, joins, limit - 1)
     one_more_partner(group, pairs, visitor, later, free, joins, limit - 1)
   }
