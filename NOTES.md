@@ -56,7 +56,6 @@ These are the ones that neither SPEC.md nor README.md gives.
 
 ### Pairings and the report
 
-- A left and a right identity that share a name are unrelated unless they're confirmed.
 - A subadult in January may be the adult of February, but not the other way round. A tiger of
   unknown age can still clash on age, if it was seen before the other was born.
 - Clock slack is judged two photographs at a time. With `--clock-slack 5m`, a left at A at 10:00 and
@@ -84,5 +83,3 @@ These are the ones that neither SPEC.md nor README.md gives.
 - A camera settles its flanks all at once, so it may list both flanks of one pairing.
 - A plan's gap is the one that's left if every settled flank's other side is not on record, since no
   result leaves a wider one.
-- "No other camera would help." is also said when the only ones that would are barred. It's never
-  said once N are chosen, so never with `--plan 0`.
